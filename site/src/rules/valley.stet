@@ -1,0 +1,49 @@
+// The places where the surveyor can land, and when each of them is dry.
+import ./place { Place }
+import ./water { Channel, Minute, Split, Stream, Units }
+
+// A stone goes under once its channel carries as many units as the stone is high. A gravel bar and
+// a gate's deck stay dry until the flood.
+pub type Footing = gravel | stone(channel: Channel, height: Units) | gate(junction: Size)
+
+// A spot is known by its position in the valley's list. Its `neighbors` are one hop away.
+pub data Spot { footing: Footing, neighbors: List<Size> = [], place: Place = Place {} }
+
+pub fn Spot.is_above(self, flow: [Split]) -> Bool {
+  :stone(channel, height) = @footing else return true
+  flow[channel.from].on(channel.side) < height
+}
+
+// The junction of the gate that's here, if there is one.
+pub fn Spot.gate(self) -> Size? {
+  if @footing is :gate(junction) { junction } else { none }
+}
+
+// Whether the spots and the channel that this one names are on the map.
+fn Spot.fits(self, spot_count: Size, junction_count: Size) -> Bool {
+  @neighbors.all(neighbor => neighbor < spot_count)
+    and (@footing is not :stone(channel, _) or channel.from < junction_count)
+}
+
+// At `flood_minute`, the melt covers the whole valley floor.
+pub data Valley {
+  stream: Stream,
+  spots: List<Spot>,
+  camp: Size,
+  markers: List<Size>,
+  flood_minute: Minute,
+} where camp < spots.size and spots.all(spot => spot.fits(spots.size, stream.junctions.size))
+
+// The gates that a route flips, once for each time that it lands on one.
+pub fn Valley.flips(self, route: [Size]) -> List<Size> {
+  route.filter_map(spot => @spots[spot].gate())
+}
+
+pub fn Valley.is_dry(self, spot: Size, minute: Minute, flips: [Size]) -> Bool {
+  minute < @flood_minute and @spots[spot].is_above(@stream.flow(minute, flips))
+}
+
+// Whether a route has called at every marker, and ends in camp.
+pub fn Valley.is_round_trip(self, route: [Size]) -> Bool {
+  route.last() == @camp and @markers.all(marker => route.has(marker))
+}
