@@ -9,7 +9,7 @@ import ./plan { Plan }
 
 // `rescues` and `least_par` are aims. Drafts are made until the quickest trip across one uses that
 // many stones that only a flipped gate kept dry, and takes that many minutes.
-pub data Recipe { reach: Reach, gates: Size, markers: Size, rescues: Size, least_par: Size }
+pub data Recipe { reach: Reach, gates: Size, markers: Size, rescues: Size = 0, least_par: Size = 0 }
 
 const most_drafts = 40
 

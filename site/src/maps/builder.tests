@@ -3,7 +3,7 @@ type Width = Int where 2 <= it <= 5
 type Few = Int where 1 <= it <= 5
 
 fn plain_recipe(length: Size, width: Size, gates: Size, markers: Size) -> Recipe {
-  Recipe { reach: Reach { length, width }, gates, markers, rescues: 0, least_par: 0 }
+  Recipe { reach: Reach { length, width }, gates, markers }
 }
 
 test "the trip that a map is built around works, and par is no slower" (
