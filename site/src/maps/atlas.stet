@@ -8,7 +8,7 @@ import ./builder { Recipe }
 // so a change to how maps are built calls for picking them again.
 pub table Survey | title: Str | length: Size | width: Size | gates: Size | markers: Size
     | seed: Int {
-  first_ford   | "First Ford"   | 4 | 3 | 1 | 2 | 419
+  first_ford   | "First Ford"   | 4 | 3 | 1 | 2 | 351
   plover_flats | "Plover Flats" | 4 | 3 | 2 | 3 | 28
   lupine_bar   | "Lupine Bar"   | 5 | 3 | 2 | 3 | 279
   milkwater    | "Milkwater"    | 5 | 4 | 3 | 3 | 262

@@ -1,7 +1,7 @@
 // People's best times are saved by each map's name, so the maps mustn't change by accident.
 test "the season's surveys get longer" {
   pars = Survey.all.map(survey => MapId.survey(survey).build().par())
-  expect pars == [14, 18, 22, 24, 28, 32, 36, 38, 42]
+  expect pars == [12, 18, 22, 24, 28, 32, 36, 38, 42]
 }
 
 test "each survey has its gates and markers, and can't be done without flipping a gate" {
