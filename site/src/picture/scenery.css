@@ -1,0 +1,21 @@
+.land { background: #44664f; }
+.upper-slope { fill: #557a58; }
+.lower-slope { fill: #6e9163; }
+.meadow { fill: #93aa74; }
+.floor { fill: #d6cdb8; stroke: #b5ae90; stroke-width: 3; }
+.sand { fill: #e4dcc6; }
+.turf { fill: #aebd85; }
+
+.grit, .pebbles, .flowers, .crevasses { fill: none; stroke-linecap: round; }
+.grit { stroke: #bdb39c; stroke-width: 2; }
+.pebbles { stroke: #c5bca7; stroke-width: 5; }
+.flowers { stroke: #8f7cc4; stroke-width: 4; }
+.flowers.pale { stroke: #fbf6e4; }
+
+.spruce { fill: #28493d; }
+.sunlit { fill: #39614b; }
+
+.ice-cliff { fill: #8ecbdf; stroke: #6aabc4; stroke-width: 2; stroke-linejoin: round; }
+.ice { fill: #d6eef5; }
+.snow { fill: #f4fbfd; }
+.crevasses { stroke: #a5d4e4; stroke-width: 2.5; stroke-linejoin: round; }
