@@ -19,6 +19,8 @@
   color: var(--ink);
 }
 
+svg text { text-anchor: middle; dominant-baseline: central; }
+
 @media (prefers-reduced-motion: reduce) {
   * { animation: none !important; transition: none !important; }
 }

@@ -1,11 +1,12 @@
 import ./maps/atlas { MapId }
 import ./picture/board { Board }
+import ./rules/scene { Scene }
 
 var trip = MapId.survey(:first_ford).build().start()
 
 view Page() {
   <main class="game light">
     <h1>"Home Before the Melt"</h1>
-    <Board trip={@trip}/>
+    <Board scene={Scene(@trip, 0)}/>
   </main>
 }

@@ -1,7 +1,8 @@
-import ../rules/trip { Trip }
+import ../rules/scene { Scene }
 import ./channels { Channels }
 import ./chart { Chart }
 import ./scenery { Glacier, Land }
+import ./spots { SpotFigure }
 
 var is_upright = is_window_tall()
 
@@ -17,15 +18,20 @@ task follow_window {
   }
 }
 
-pub view Board(trip: Trip) {
-  live valley = trip.valley
+pub view Board(scene: Scene) {
+  live valley = scene.trip.valley
   live chart = Chart(@valley, @is_upright)
 
   <div class="board">
     <Land valley={@valley} chart={@chart}/>
     <svg id="map" viewBox="0 0 {@chart.size().svg()}" role="group" aria-label="The stream">
-      <Channels stream={@valley.stream} chart={@chart} flow={@valley.stream.flow(0, [])}/>
+      <Channels stream={@valley.stream} chart={@chart} flow={scene.flow()}/>
       <Glacier chart={@chart}/>
+      for number, spot in @valley.spots key number {
+        <g id="spot-{number}" transform={@chart.at(spot.place).translate()}>
+          <SpotFigure scene={scene} chart={@chart} spot={number}/>
+        </g>
+      }
     </svg>
   </div>
 }

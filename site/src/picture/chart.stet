@@ -30,6 +30,11 @@ fn Chart.along_scale(self) -> F64 {
   if @is_upright { 50.0 } else { 72.0 }
 }
 
+// The way that the stream runs, in degrees.
+pub fn Chart.downstream(self) -> F64 {
+  if @is_upright { 90.0 } else { 0.0 }
+}
+
 pub fn Chart.size(self) -> Point {
   long = (upstream_margin + @length + downstream_margin) * @along_scale()
   wide = (@width + 2.0 * bank_margin) * across_scale

@@ -1,0 +1,31 @@
+// The first survey, which most page tests play. Their answers were worked out by hand from this.
+//
+// The melt is 6 units and the minute, and the flood comes at minute 21. At first the gate sends its
+// water left, over stones 13 and 18. Here the stream runs to the right, each spot has its number,
+// and a stone's height is in brackets.
+//
+//     0                 5                   17
+//       2(8)      6(4)     13(1)     18(1), marker
+//            1       11, gate    12
+//       4(6)      8(3)     14(1)     20(10)
+//     3              7, marker              19
+//                10(4)     16(4)     21(11)
+//            9                15, camp
+import test_tabs { BrowserTab, css }
+
+pub fn spot(number: Int, part: Str = "") -> Text { css("#spot-{number} {part}") }
+
+// The numbers of the spots that are drawn with this part.
+pub fn spots_with(tab: BrowserTab, part: Str) -> List<Int> {
+  List.filled_by(22, number => number).filter(number => tab.count(spot(number, part)) > 0)
+}
+
+// The units in each running channel, from the glacier down.
+pub fn units(tab: BrowserTab) -> Text { tab.texts(css("#map .units")).join(" ") }
+
+// Each stone that shows a number, and that number.
+pub fn countdowns(tab: BrowserTab) -> Text {
+  spots_with(tab, ".countdown")
+    .map(number => "{number}:{tab.texts(spot(number, ".countdown"))[0]}")
+    .join(" ")
+}

@@ -1,0 +1,51 @@
+// The small drawings. Each is centered on the origin, and its colors are in figures.css.
+import ../rules/scene { Outlook }
+
+const stone_outline =
+  "M -19 -3 Q -18 -16 -5 -18 Q 9 -20 16 -11 Q 22 -1 17 10 Q 11 19 -2 18 Q -20 15 -19 -3 Z"
+
+// `turn` is in degrees, so that no two stones look alike.
+pub view Stone(outlook: Outlook, turn: Int = 0) {
+  <g class="stone" class.sunk={outlook is :under_water} class.sinking={outlook is :dry_for(0..=3)}>
+    <g class="rock">
+      <path class="flank" d={stone_outline} transform="translate(0 4) rotate({turn})"/>
+      <path class="top" d={stone_outline} transform="rotate({turn})"/>
+    </g>
+    <g class="pool">
+      <circle r="19"/>
+      <path d="M -9 -3 q 3 -4 6 0 t 6 0 t 6 0 M -9 5 q 3 -4 6 0 t 6 0 t 6 0"/>
+    </g>
+    if outlook is :dry_for(minutes) { <text class="countdown">"{minutes}"</text> }
+  </g>
+}
+
+// The angles are in degrees: the way downstream, and the ways down its open and its shut branch.
+pub view Gate(downstream: F64, open: F64, shut: F64) {
+  <g class="door" style.rotate="{shut.round()}deg">
+    <path class="arms" d="M 33 -14 L 0 0 L 33 14"/>
+    <rect x="31" y="-20" width="9" height="40" rx="3"/>
+    <path class="stripes" d="M 32 -7 h 7 M 32 7 h 7"/>
+  </g>
+  <g transform="rotate({downstream.round()})">
+    <rect class="deck" x="-11" y="-40" width="22" height="80" rx="3"/>
+    <path class="planks" d="M -11 -31 h 22 M -11 -22 h 22 M -11 22 h 22 M -11 31 h 22"/>
+  </g>
+  <g class="wheel" style.rotate="{open.round()}deg">
+    <circle r="16"/>
+    <path d="M -8 0 H 8 M 2 -6 L 8 0 L 2 6"/>
+  </g>
+}
+
+pub view Footprint() { <circle class="footprint" r="9"/> }
+
+pub view Flag() {
+  <path class="pole" d="M 0 0 V -36"/>
+  <path class="pennant" d="M 1 -37 L 26 -28 L 1 -18 Z"/>
+}
+
+pub view Tent() {
+  <ellipse class="shadow" cx="3" cy="13" rx="28" ry="5"/>
+  <path class="canvas-side" d="M -7 -19 L 13 -17 L 28 10 L 10 13 Z"/>
+  <path class="canvas" d="M -7 -19 L 10 13 H -24 Z"/>
+  <path class="doorway" d="M -7 -6 L 0 13 H -14 Z"/>
+}
