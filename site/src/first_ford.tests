@@ -29,3 +29,24 @@ pub fn countdowns(tab: BrowserTab) -> Text {
     .map(number => "{number}:{tab.texts(spot(number, ".countdown"))[0]}")
     .join(" ")
 }
+
+pub fn hop(tab: BrowserTab, numbers: [Int]) {
+  for number in numbers { tab.click(spot(number)) }
+}
+
+pub fn message(tab: BrowserTab) -> Text { tab.texts(css("#message"))[0] }
+
+// The minute that's showing, and the markers that she has by then.
+pub fn tally(tab: BrowserTab) -> List<Text> { tab.texts(css(".tally dd"))[..2] }
+
+// Where a spot is drawn. Its transform is "translate(X Y)".
+pub fn center(tab: BrowserTab, number: Int) -> (F64, F64) {
+  transform = tab.attribute(spot(number), "transform") else panic("a spot has no transform")
+  numbers = transform
+    .replace("translate(", "")
+    .replace(")", "")
+    .split(' ')
+    .list()
+    .filter_map(word => word.to_float())
+  (numbers[0], numbers[1])
+}

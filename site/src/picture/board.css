@@ -2,4 +2,14 @@
 .board > :global(svg) { position: absolute; inset: 0; width: 100%; height: 100%; }
 
 /* On a layer of its own, the water can move without the land being painted again. */
-#map { will-change: transform; }
+#map { will-change: transform; touch-action: none; }
+
+.spot { outline: none; -webkit-tap-highlight-color: transparent; }
+.spot.open { cursor: pointer; }
+.target { fill: transparent; }
+.ring { fill: #fff8ec70; stroke: var(--route); stroke-width: 2.5; animation: beckon 1.6s ease-in-out infinite; }
+.spot:hover .ring { fill: #fff8ecd0; stroke-width: 4; }
+
+@keyframes beckon {
+  50% { scale: 1.1; }
+}

@@ -41,6 +41,12 @@ pub fn Chart.size(self) -> Point {
   if @is_upright { Point { x: wide, y: long } } else { Point { x: long, y: wide } }
 }
 
+// The picture is scaled to fit in a box on the screen, and is centered there.
+pub fn Chart.from_screen(self, pixel: Point, box: Point) -> Point {
+  scale = min(box.x / @size().x, box.y / @size().y)
+  (pixel - box / 2.0) / scale + @size() / 2.0
+}
+
 // Everything is drawn through this, and it bends the grid a little so that the stream meanders.
 pub fn Chart.point(self, along: F64, across: F64) -> Point {
   phase = F64(@seed)

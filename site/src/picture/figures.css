@@ -31,3 +31,12 @@ path { stroke-linecap: round; stroke-linejoin: round; }
 .canvas { fill: #ffcb45; }
 .canvas-side { fill: #e8a223; }
 .doorway { fill: #55351f; }
+
+.legs { fill: none; stroke: #283b4a; stroke-width: 5; }
+.staff { stroke: #fff; stroke-width: 3; }
+.staff-bands { stroke: #b8322a; stroke-width: 3; stroke-dasharray: 7; stroke-linecap: butt; }
+.pack { fill: #39614b; }
+.jacket { fill: #f0621d; stroke: #7a2a08; stroke-width: 1.2; }
+.plait { fill: none; stroke: #55351f; stroke-width: 4; }
+.face { fill: #ecb98f; }
+.hat { fill: #283b4a; }

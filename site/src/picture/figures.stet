@@ -49,3 +49,15 @@ pub view Tent() {
   <path class="canvas" d="M -7 -19 L 10 13 H -24 Z"/>
   <path class="doorway" d="M -7 -6 L 0 13 H -14 Z"/>
 }
+
+pub view Surveyor() {
+  <ellipse class="shadow" cy="3" rx="12" ry="4.5"/>
+  <path class="legs" d="M -4 -12 V 1 h -2 M 4 -12 V 1 h 2"/>
+  <path class="staff" d="M 15 2 V -46"/>
+  <path class="staff-bands" d="M 15 2 V -46"/>
+  <rect class="pack" x="-15" y="-29" width="10" height="16" rx="4"/>
+  <path class="jacket" d="M -9 -10 L -7 -27 Q 0 -33 7 -28 L 15 -23 L 14 -18 L 8 -20 L 9 -10 Z"/>
+  <path class="plait" d="M -5 -36 Q -11 -32 -8 -23"/>
+  <circle class="face" cy="-35" r="6.5"/>
+  <path class="hat" d="M -11 -37 L -6 -40 Q -6 -47 0 -47 Q 6 -47 6 -40 L 11 -37 Z"/>
+}

@@ -18,7 +18,7 @@ pub view SpotFigure(scene: Scene, chart: Chart, spot: Size) {
       />
     }
   }
-  if spot == @valley.camp { <g transform="translate(-40 2)"><Tent/></g> }
+  if spot == @valley.camp { <g transform="translate(-36 10)"><Tent/></g> }
   if scene.trip.markers_left().has(spot) {
     <g
       class="marker"

@@ -44,6 +44,14 @@ pub fn Trip.refusal(self, to: Size) -> Refusal? {
   none
 }
 
+pub fn Trip.is_stranded(self) -> Bool { @neighbors().all(to => @refusal(to) == :under_water) }
+
+// The hops to try for a spot that the player picks. If it's two away, they include the one between.
+pub fn Trip.way_to(self, goal: Size) -> List<Size> {
+  between = @neighbors().first_where(spot => @valley.spots[spot].neighbors.has(goal))
+  if between is some(spot) { [spot, goal] } else { [goal] }
+}
+
 pub fn Trip.hop(edit self, to: Size) {
   spec is_dry = (old @valley).is_dry(to, old @route.size, old @flips())
   claim succeeds == (not old @is_home() and old @neighbors().has(to) and is_dry)

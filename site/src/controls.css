@@ -1,0 +1,28 @@
+footer {
+  display: grid;
+  grid-template-columns: auto 1fr auto;
+  align-items: center;
+  gap: 0.25rem 1.5rem;
+  padding: 0.6rem 1.25rem;
+}
+
+.tally { display: flex; gap: 1.25rem; margin: 0; }
+.tally dt { font-size: 0.7rem; letter-spacing: 0.08em; text-transform: uppercase; color: #5c6a6c; }
+.tally dd { margin: 0; font: 700 1.6rem/1.1 var(--font-heading); font-variant-numeric: lining-nums; }
+
+#message { margin: 0; font: 1.12rem/1.25 var(--font-heading); }
+#message.trouble { color: #a3271f; }
+.buttons { display: flex; gap: 0.5rem; }
+
+@media (max-width: 760px) {
+  footer { grid-template-columns: auto 1fr; gap: 0.25rem 0.5rem; padding: 0.4rem 0.75rem; }
+  .tally { gap: 0.6rem; }
+  .tally dt { font-size: 0.62rem; letter-spacing: 0.02em; }
+  .tally dd { font-size: 1.3rem; }
+  .buttons { justify-content: end; gap: 0.3rem; }
+  .buttons button { padding-inline: 0.55rem; }
+  .buttons :global(svg) { display: none; }
+
+  /* Its height is fixed, so that a longer message doesn't move the map under a finger. */
+  #message { grid-area: 1 / 1 / 2 / -1; height: 3.75em; align-content: center; font-size: 0.98rem; }
+}

@@ -1,0 +1,41 @@
+// The bar under the map.
+import icons { Icon }
+import ./game
+import ./narration
+
+live message = if game.refused is some(refused) {
+  narration.explain(refused)
+} else {
+  narration.narrate(game.scene)
+}
+
+pub view Controls() {
+  <footer>
+    <Tally/>
+    <p
+      id="message"
+      role="status"
+      class.trouble={game.refused is not none or game.scene.trip.is_stranded()}
+    >
+      {@message}
+    </p>
+    <div class="buttons">
+      <button disabled={not game.history.can_undo()} on.click={game.take_back()}>
+        <Icon name={icons.undo_2}/>"Undo"
+      </button>
+      <button disabled={game.trip.minutes() == 0} on.click={game.start_over()}>
+        <Icon name={icons.rotate_ccw}/>"Start over"
+      </button>
+    </div>
+  </footer>
+}
+
+view Tally() {
+  live valley = game.trip.valley
+  live found = @valley.markers.size - game.scene.trip.markers_left().size
+
+  <dl class="tally">
+    <div><dt>"Minute"</dt><dd>"{game.scene.minute}"</dd></div>
+    <div><dt>"Markers"</dt><dd>"{@found}/{@valley.markers.size}"</dd></div>
+  </dl>
+}

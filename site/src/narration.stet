@@ -1,0 +1,48 @@
+// The sentence under the map, which says what has just happened or what to do next.
+import ./game { Refused }
+import ./rules/scene { Scene }
+import ./rules/trip { Trip }
+
+pub fn explain(refused: Refused) -> Text {
+  match refused.reason {
+    :already_home => "She’s already home. Undo, or start over to try for a quicker trip."
+    :out_of_reach => "That’s too far to hop. Pick one of the ringed spots."
+    :under_water => explain_water(refused.trip, refused.spot)
+  }
+}
+
+fn explain_water(trip: Trip, spot: Size) -> Text {
+  landing = trip.minutes() + 1
+  if landing < trip.valley.flood_minute
+      and trip.valley.spots[spot].footing is :stone(channel, height) {
+    units = trip.valley.stream.flow(landing, trip.flips())[channel.from].on(channel.side)
+    return "That stone is under water at minute {landing}. It takes {height.with_noun("unit", "units")} to cover it, and its channel carries {units}."
+  }
+
+  "The melt covers everything at minute {landing}. Undo, or start over."
+}
+
+pub fn narrate(scene: Scene) -> Text {
+  trip = scene.trip
+  left = trip.markers_left().size
+  if trip.is_home() { return "Home and dry, with every marker." }
+  if trip.is_stranded() {
+    return "She’s stranded, with nowhere dry to hop. Undo, or start over."
+  }
+
+  if trip.minutes() == 0 {
+    return "Fetch the {left.with_noun("pink marker", "pink markers")} and return to the tent. Drag from the surveyor, or tap a ringed spot."
+  }
+
+  if trip.valley.spots[trip.here()].gate() is some(gate) { return describe_flip(scene, gate) }
+  if left == 0 { return "That’s every marker. Now get back to the tent." }
+  "{left.with_noun("marker", "markers")} still to fetch."
+}
+
+// The gate has just been flipped, so what flipping it back would gain is what has been lost.
+fn describe_flip(scene: Scene, gate: Size) -> Text {
+  losses = List.filled_by(scene.trip.valley.spots.size, spot => scene.minutes_gained(spot, gate))
+  helped = losses.count(loss => loss < 0).with_noun("stone gains", "stones gain")
+  harmed = losses.count(loss => loss > 0).with_noun("loses", "lose")
+  "The gate swings over. {helped} time, and {harmed} it."
+}

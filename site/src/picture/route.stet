@@ -1,0 +1,53 @@
+// Draws the surveyor, the hops that she can take and those that she has taken.
+import ../rules/scene { Scene }
+import ../rules/trip { Trip }
+import ../rules/valley { Valley }
+import ./chart { Chart }
+import ./figures { Surveyor }
+import ./point { Point, line_through }
+
+pub view Trails(valley: Valley, chart: Chart) {
+  <path class="trails" d={trails(valley, chart)}/>
+}
+
+fn trails(valley: Valley, chart: Chart) -> Text {
+  var lines = List<Text>()
+  for from, spot in valley.spots {
+    for to in spot.neighbors {
+      if from < to {
+        lines.push(line_through([chart.at(spot.place), chart.at(valley.spots[to].place)]))
+      }
+    }
+  }
+
+  lines.join(" ")
+}
+
+fn position(trip: Trip, chart: Chart, minute: Size) -> Point {
+  chart.at(trip.valley.spots[trip.route[minute]].place)
+}
+
+// Each hop bows to her left, so that the way back doesn't hide the way out.
+fn arc(from: Point, to: Point) -> Text {
+  bow = Point { x: to.y - from.y, y: from.x - to.x } * 0.2
+  "M {from.svg()} Q {((from + to) / 2.0 + bow).svg()} {to.svg()}"
+}
+
+pub view Route(trip: Trip, chart: Chart) {
+  for minute in 1..trip.route.size {
+    path = arc(position(trip, chart, minute - 1), position(trip, chart, minute))
+    <g class="hop">
+      <path class="edge" d={path}/>
+      <path id="hop-{minute}" class="ink" d={path}/>
+    </g>
+  }
+}
+
+pub view Walker(scene: Scene, chart: Chart) {
+  live at = position(scene.trip, chart, scene.trip.minutes())
+
+  <g id="walker" style.translate="{@at.x.round()}px {@at.y.round()}px">
+    // A new key plays the jump again.
+    <g class="jump" key={scene.trip.minutes()}><Surveyor/></g>
+  </g>
+}

@@ -1,0 +1,110 @@
+import test_tabs { BrowserTab, css, open_tab }
+import ./first_ford { center, countdowns, hop, message, spot, spots_with, tally, units }
+
+with test_tabs
+
+test "each hop takes a minute, and the water rises" {
+  tab = open_tab("/")
+  expect spots_with(tab, ".ring") == [16, 21]
+  hop(tab, [16, 7])
+  expect tally(tab) == ["2", "1/2"] and message(tab) == "1 marker still to fetch."
+  expect units(tab) == "8 4 4 4 2 2 6 2 6 1 1"
+  expect countdowns(tab) == "2:6 4:3 8:1 10:7 16:7"
+  expect spots_with(tab, ".sunk") == [6, 13, 18] and spots_with(tab, ".marker") == [18]
+  expect spots_with(tab, ".ring") == [8, 10, 11, 14, 16]
+}
+
+test "passing the gate saves two stones and drowns another, and passing it again swaps them back" {
+  tab = open_tab("/")
+  hop(tab, [16, 7, 11])
+  expect units(tab) == "9 5 4 5 2 2 7 2 5 4"
+  expect spots_with(tab, ".sunk") == [6, 14]
+  expect message(tab) == "The gate swings over. 2 stones gain time, and 3 lose it."
+  hop(tab, [5, 11])
+  expect spots_with(tab, ".sunk") == [6, 8, 13, 18]
+}
+
+test "rising water can strand her, and a drowned stone is refused with the reason" {
+  tab = open_tab("/")
+  hop(tab, [16, 7, 8, 1, 4, 3])
+  expect spots_with(tab, ".ring") == []
+  expect message(tab) == "She’s stranded, with nowhere dry to hop. Undo, or start over."
+  hop(tab, [4])
+  expect tally(tab) == ["6", "1/2"]
+  expect message(tab)
+    == "That stone is under water at minute 7. It takes 6 units to cover it, and its channel carries 6."
+}
+
+test "a press two hops away takes both or neither, and one farther off takes none" {
+  tab = open_tab("/")
+  hop(tab, [12])
+  expect message(tab) == "That’s too far to hop. Pick one of the ringed spots."
+  hop(tab, [7, 7, 14])
+  expect tally(tab) == ["3", "1/2"]
+  hop(tab, [18])
+  expect tally(tab) == ["3", "1/2"]
+    and message(tab).starts_with("That stone is under water at minute 5.")
+}
+
+test "Undo takes back a hop with its flip, and it takes back Start over too" {
+  tab = open_tab("/")
+  expect tab.is_disabled("Undo") and tab.is_disabled("Start over")
+  hop(tab, [16, 7, 11])
+  tab.click("Undo")
+  expect tally(tab) == ["2", "1/2"] and spots_with(tab, ".sunk") == [6, 13, 18]
+  tab.click("Start over")
+  expect tally(tab) == ["0", "0/2"] and tab.count(css(".hop")) == 0
+  tab.click("Undo")
+  expect tally(tab) == ["2", "1/2"] and tab.count(css(".hop")) == 2
+}
+
+test "dawdling until the flood strands her" {
+  tab = open_tab("/")
+  for _ in 0..10 { hop(tab, [21, 15]) }
+  hop(tab, [21])
+  expect tally(tab) == ["20", "0/2"]
+  expect message(tab) == "The melt covers everything at minute 21. Undo, or start over."
+}
+
+test "the route is drawn from spot to spot, and she stands at its end" {
+  tab = open_tab("/")
+  hop(tab, [16, 7])
+  ((x0, y0), (x1, y1)) = (center(tab, 16), center(tab, 7))
+  path = tab.attribute(css("#hop-2"), "d") else ""
+  expect path.starts_with("M {x0.to_fixed(1)} {y0.to_fixed(1)} ")
+  expect path.ends_with(" {x1.to_fixed(1)} {y1.to_fixed(1)}")
+  expect (tab.attribute(css("#walker"), "style") else "").contains(
+    "{x1.to_fixed(0)}px {y1.to_fixed(0)}px"
+  )
+}
+
+fn point_at(tab: BrowserTab, numbers: [Int]) {
+  for number in numbers {
+    (x, y) = center(tab, number)
+    tab.point_at(css("#map"), x, y)
+    tab.point_at(css("#map"), x + 5.0, y + 5.0)
+  }
+}
+
+test "a drag traces a route until the button is let go, in a window of any shape" {
+  tab = open_tab("/")
+  tab.resize(each(1900, 500), 700)
+  point_at(tab, [15])
+  tab.pointer_down()
+  point_at(tab, [16, 7, 11, 7])
+  tab.point_at(css("#map"), 100.0, -20.0)
+  tab.pointer_up()
+  point_at(tab, [10])
+  expect tally(tab) == ["4", "1/2"]
+}
+
+test "a finger traces a route, and an interrupted touch keeps what it traced" {
+  tab = open_tab("/")
+  tab.resize(390, 800)
+  tab.finger_down(css("#map"), center(tab, 15).0, center(tab, 15).1)
+  tab.finger_move(css("#map"), center(tab, 7).0, center(tab, 7).1)
+  tab.cancel_touch()
+  expect tally(tab) == ["2", "1/2"]
+  tab.tap(spot(11, ".wheel"))
+  expect tally(tab) == ["3", "1/2"]
+}
