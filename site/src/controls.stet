@@ -2,11 +2,12 @@
 import icons { Icon }
 import ./game
 import ./narration
+import ./timeline { Timeline }
 
 live message = if game.refused is some(refused) {
   narration.explain(refused)
 } else {
-  narration.narrate(game.scene)
+  narration.narrate(game.scene, game.trip)
 }
 
 pub view Controls() {
@@ -27,6 +28,7 @@ pub view Controls() {
         <Icon name={icons.rotate_ccw}/>"Start over"
       </button>
     </div>
+    <Timeline/>
   </footer>
 }
 

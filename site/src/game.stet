@@ -3,20 +3,27 @@ import extra/undo
 import ./maps/atlas { MapId }
 import ./rules/scene { Scene }
 import ./rules/trip { Refusal, Trip }
+import ./rules/water { Minute }
 
 // A hop that the player asked for, the trip that led up to it, and why she didn't take it.
 pub data Refused { trip: Trip, spot: Size, reason: Refusal }
 
-pub var trip = MapId.survey(:first_ford).build().start()
+const playback_minute = 400ms
+
+pub var puzzle = MapId.survey(:first_ford).build()
+pub var trip = @puzzle.start()
 pub var refused: Refused? = none
 pub var history = undo.History<Trip>.new()
 
-pub live scene = Scene(@trip, @trip.minutes())
+// Where the time slider is. It can be before the route's end, or after it.
+pub var minute: Minute = 0
+
+pub live scene = Scene(@trip, @minute)
 
 // Hops to a spot that's one or two hops away. If either hop is refused, she takes neither.
 pub fn go_to(goal: Size) {
   var longer = @scene.trip
-  @refused = none
+  look_at(longer.minutes())
   if goal == longer.here() { return }
 
   var steps = List<Trip>()
@@ -39,7 +46,7 @@ fn change_to(changed: Trip) {
   show_latest()
 }
 
-fn show_latest() { @refused = none }
+fn show_latest() { look_at(@trip.minutes()) }
 
 pub fn start_over() {
   if @trip.minutes() > 0 { change_to(@trip.until(0)) }
@@ -47,4 +54,27 @@ pub fn start_over() {
 
 pub fn take_back() {
   if @history.undo(edit @trip) { show_latest() }
+}
+
+pub fn look_at(wanted: Int) {
+  play.stop()
+  @refused = none
+  @minute = wanted.clamp(0, @trip.valley.flood_minute)
+}
+
+pub fn play_or_pause() {
+  if play.running { play.stop() } else { play() }
+}
+
+// Runs the slider along the route. Unless she gets home, it goes on until the flood.
+pub action play() {
+  restart if running
+
+  last = if @trip.is_home() { @trip.minutes() } else { @trip.valley.flood_minute }
+  @refused = none
+  if @minute == @trip.minutes() or @minute >= last { @minute = 0 }
+  while @minute < last {
+    await sleep(playback_minute)
+    @minute += 1
+  }
 }

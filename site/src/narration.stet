@@ -22,7 +22,23 @@ fn explain_water(trip: Trip, spot: Size) -> Text {
   "The melt covers everything at minute {landing}. Undo, or start over."
 }
 
-pub fn narrate(scene: Scene) -> Text {
+pub fn narrate(scene: Scene, whole: Trip) -> Text {
+  if scene.is_flooded() {
+    return "At minute {scene.minute}, the melt covers the whole valley."
+  }
+
+  if scene.is_forecast() {
+    return "Looking ahead to minute {scene.minute}, with the gates as she left them."
+  }
+
+  if scene.minute < whole.minutes() {
+    return "Looking back at minute {scene.minute}. A hop from here replaces the rest of the route."
+  }
+
+  describe_progress(scene)
+}
+
+fn describe_progress(scene: Scene) -> Text {
   trip = scene.trip
   left = trip.markers_left().size
   if trip.is_home() { return "Home and dry, with every marker." }

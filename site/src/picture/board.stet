@@ -4,7 +4,7 @@ import ./channels { Channels }
 import ./chart { Chart }
 import ./point { Point }
 import ./route { Route, Trails, Walker }
-import ./scenery { Glacier, Land }
+import ./scenery { Flood, Glacier, Land }
 import ./spots { SpotFigure }
 
 // How near the pointer has to come to a spot, in the picture's units.
@@ -25,7 +25,7 @@ task follow_window {
   }
 }
 
-live valley = game.trip.valley
+live valley = game.puzzle.best.valley
 live chart = Chart(@valley, @is_upright)
 
 // The pointer that's tracing a route, and the last spot that it was over.
@@ -69,16 +69,17 @@ pub view Board() {
     >
       <Trails valley={@valley} chart={@chart}/>
       <Channels stream={@valley.stream} chart={@chart} flow={game.scene.flow()}/>
-      <Glacier chart={@chart}/>
-      <Route trip={game.trip} chart={@chart}/>
+      <Route trip={game.trip} chart={@chart} now={game.minute}/>
       for spot in 0..@valley.spots.size { <SpotButton spot={spot}/> }
+      <Flood chart={@chart} has_risen={game.scene.is_flooded()}/>
+      <Glacier chart={@chart}/>
       <Walker scene={game.scene} chart={@chart}/>
     </svg>
   </div>
 }
 
 view SpotButton(spot: Size) {
-  live is_open = game.scene.trip.refusal(spot) is none
+  live is_open = not game.scene.is_forecast() and game.scene.trip.refusal(spot) is none
 
   // The empty handler makes the spot follow a drag, whose moves then bubble up to the map.
   <g

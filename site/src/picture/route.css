@@ -2,6 +2,7 @@ path { fill: none; stroke-linecap: round; }
 .trails { stroke: #6f664f; stroke-width: 2.6; stroke-dasharray: 0.1 8; opacity: 0.6; }
 .edge { stroke: #fff8ec; stroke-width: 7; }
 .ink { stroke: var(--route); stroke-width: 3.6; }
+.ahead, .left-behind { opacity: 0.4; }
 
 #walker { pointer-events: none; transition: translate 0.26s ease-out; }
 .jump { animation: jump 0.26s ease-out; }

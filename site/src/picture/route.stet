@@ -33,10 +33,10 @@ fn arc(from: Point, to: Point) -> Text {
   "M {from.svg()} Q {((from + to) / 2.0 + bow).svg()} {to.svg()}"
 }
 
-pub view Route(trip: Trip, chart: Chart) {
+pub view Route(trip: Trip, chart: Chart, now: Int) {
   for minute in 1..trip.route.size {
     path = arc(position(trip, chart, minute - 1), position(trip, chart, minute))
-    <g class="hop">
+    <g class="hop" class.ahead={minute > now}>
       <path class="edge" d={path}/>
       <path id="hop-{minute}" class="ink" d={path}/>
     </g>
@@ -46,7 +46,11 @@ pub view Route(trip: Trip, chart: Chart) {
 pub view Walker(scene: Scene, chart: Chart) {
   live at = position(scene.trip, chart, scene.trip.minutes())
 
-  <g id="walker" style.translate="{@at.x.round()}px {@at.y.round()}px">
+  <g
+    id="walker"
+    class.left-behind={scene.is_forecast()}
+    style.translate="{@at.x.round()}px {@at.y.round()}px"
+  >
     // A new key plays the jump again.
     <g class="jump" key={scene.trip.minutes()}><Surveyor/></g>
   </g>

@@ -19,3 +19,14 @@
 .ice { fill: #d6eef5; }
 .snow { fill: #f4fbfd; }
 .crevasses { stroke: #a5d4e4; stroke-width: 2.5; stroke-linejoin: round; }
+
+.flood {
+  fill: #3fa9c0eb;
+  stroke: #eaf7f3;
+  stroke-width: 5;
+  opacity: 0;
+  pointer-events: none;
+  transition: opacity 0.7s;
+}
+
+.flood.risen { opacity: 1; }

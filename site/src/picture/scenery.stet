@@ -38,3 +38,9 @@ pub view Glacier(chart: Chart) {
   <path class="snow" d={landscape.glacier(chart, 0.6)}/>
   <path class="crevasses" d={landscape.crevasses(chart)}/>
 }
+
+pub view Flood(chart: Chart, has_risen: Bool) {
+  live outline = contour(chart, 0.2)
+
+  <path class="flood" class.risen={has_risen} d={@outline}/>
+}

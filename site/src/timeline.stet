@@ -1,0 +1,58 @@
+// The time slider, over a chart of the rising melt with the route's events on it.
+import icons { Icon }
+import ./game
+import ./rules/trip { Trip }
+
+live trip = game.trip
+live flood = @trip.valley.flood_minute
+
+// How far along the slider a minute is, in percent.
+fn share(minute: Int) -> F64 { (F64(minute * 1000) / F64(@flood)).round() / 10.0 }
+
+fn finds_marker(traced: Trip, minute: Size) -> Bool {
+  spot = traced.route[minute]
+  traced.valley.markers.has(spot) and traced.route.find(spot) == minute
+}
+
+pub view Timeline() {
+  <div class="timeline">
+    <button
+      class="icon primary"
+      aria-label={if game.play.running { "Pause" } else { "Play" }}
+      on.click={game.play_or_pause()}
+    >
+      <Icon name={if game.play.running { icons.pause } else { icons.play }}/>
+    </button>
+    <div class="track">
+      <MeltChart/>
+      <div class="traced" style.width="{share(@trip.minutes())}%"></div>
+      <span class="par" style.left="{share(game.puzzle.par())}%">"Par {game.puzzle.par()}"</span>
+      for minute, spot in @trip.route key minute {
+        if finds_marker(@trip, minute) {
+          <span class="event found" style.left="{share(minute)}%"></span>
+        }
+        if @trip.valley.spots[spot].gate() is not none {
+          <span class="event flipped" style.left="{share(minute)}%"></span>
+        }
+      }
+      <input
+        type="range"
+        aria-label="Time"
+        aria-valuetext="Minute {game.minute}"
+        min="0"
+        max={@flood}
+        value={game.minute}
+        on.input={game.look_at(value)}
+      />
+    </div>
+    <p class="deadline">"Melt at " <strong>"{@flood}"</strong></p>
+  </div>
+}
+
+view MeltChart() {
+  live peak = @trip.valley.stream.melt(@flood)
+
+  <svg viewBox="0 0 {@flood} {@peak}" preserveAspectRatio="none" aria-hidden="true">
+    <path d="M 0 {@peak} v {-@trip.valley.stream.melt(0)} L {@flood} 0 V {@peak} Z"/>
+  </svg>
+}
