@@ -1,5 +1,5 @@
-import test_tabs { open_tab }
-import ./first_ford { countdowns, spots_with, units }
+import test_tabs { css, open_tab }
+import ./first_ford { countdowns, spot, spots_with, units }
 
 with test_tabs
 
@@ -11,4 +11,23 @@ test "the map shows what's under water, how long the rest has, and where the mar
   expect countdowns(tab) == "2:8 4:5 6:0 8:3 10:9 16:9"
   expect spots_with(tab, ".marker") == [7, 18]
   expect spots_with(tab, ".canvas") == [15] and spots_with(tab, ".wheel") == [11]
+}
+
+test "pointing at the gate shows the minutes that each stone would gain or lose" {
+  tab = open_tab("/")
+  tab.hover(spot(11))
+  expect spots_with(tab, ".gain") == [13, 14, 18, 20, 21]
+  expect tab.texts(css(".gain")) == ["+21", "−21", "+21", "−8", "−5"]
+  tab.hover(spot(7))
+  expect spots_with(tab, ".gain") == []
+}
+
+test "each spot says what it is" {
+  tab = open_tab("/")
+  expect [15, 7, 8, 18].map(number => tab.name_of(spot(number))) == [
+    "The camp",
+    "Gravel with a marker",
+    "Stone, dry for 3 more minutes. The water is at 2, and covers it at 3.",
+    "Stone with a marker, under water. The water is at 5, and covers it at 1.",
+  ]
 }

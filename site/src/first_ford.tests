@@ -30,8 +30,9 @@ pub fn countdowns(tab: BrowserTab) -> Text {
     .join(" ")
 }
 
+// This uses the keyboard, since a press of the pointer needs Chromium, which is far slower.
 pub fn hop(tab: BrowserTab, numbers: [Int]) {
-  for number in numbers { tab.click(spot(number)) }
+  for number in numbers { tab.press_in(spot(number), "enter") }
 }
 
 pub fn message(tab: BrowserTab) -> Text { tab.texts(css("#message"))[0] }

@@ -1,6 +1,6 @@
-// The sentence under the map, which says what has just happened or what to do next.
+// The game in words: what has just happened, what to do next, and what each spot is.
 import ./game { Refused }
-import ./rules/scene { Scene }
+import ./rules/scene { Outlook, Scene }
 import ./rules/trip { Trip }
 
 pub fn explain(refused: Refused) -> Text {
@@ -61,4 +61,28 @@ fn describe_flip(scene: Scene, gate: Size) -> Text {
   helped = losses.count(loss => loss < 0).with_noun("stone gains", "stones gain")
   harmed = losses.count(loss => loss > 0).with_noun("loses", "lose")
   "The gate swings over. {helped} time, and {harmed} it."
+}
+
+// A spot's tooltip, and its name for a screen reader.
+pub fn describe_spot(scene: Scene, spot: Size) -> Text {
+  trip = scene.trip
+  marker = if trip.markers_left().has(spot) { " with a marker" } else { "" }
+  match trip.valley.spots[spot].footing {
+    :gravel => if spot == trip.valley.camp { "The camp" } else { "Gravel{marker}" }
+    :gate(_) => "Sluice gate. Landing on it sends its water down the other branch."
+    :stone(channel, height) => {
+      units = scene.flow()[channel.from].on(channel.side)
+      outlook = describe_outlook(scene.outlook(spot))
+      "Stone{marker}, {outlook}. The water is at {units}, and covers it at {height}."
+    }
+  }
+}
+
+fn describe_outlook(outlook: Outlook) -> Text {
+  match outlook {
+    :under_water => "under water"
+    :dry_for(0) => "about to go under"
+    :dry_for(minutes) => "dry for {minutes.with_noun("more minute", "more minutes")}"
+    :dry_until_flood => "dry until the melt"
+  }
 }

@@ -6,7 +6,8 @@ with test_tabs
 test "each hop takes a minute, and the water rises" {
   tab = open_tab("/")
   expect spots_with(tab, ".ring") == [16, 21]
-  hop(tab, [16, 7])
+  tab.click(spot(16))
+  tab.double_click(spot(7))
   expect tally(tab) == ["2", "1/2"] and message(tab) == "1 marker still to fetch."
   expect units(tab) == "8 4 4 4 2 2 6 2 6 1 1"
   expect countdowns(tab) == "2:6 4:3 8:1 10:7 16:7"

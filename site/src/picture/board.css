@@ -13,3 +13,5 @@
 @keyframes beckon {
   50% { scale: 1.1; }
 }
+
+.spot:focus-visible .target { stroke: var(--ink); stroke-width: 3; }

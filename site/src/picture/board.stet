@@ -1,7 +1,9 @@
 // The map, and the gestures that trace a route on it.
 import ../game
+import ../narration
 import ./channels { Channels }
 import ./chart { Chart }
+import ./figures { Gain }
 import ./point { Point }
 import ./route { Route, Trails, Walker }
 import ./scenery { Flood, Glacier, Land }
@@ -10,6 +12,9 @@ import ./spots { SpotFigure }
 // How near the pointer has to come to a spot, in the picture's units.
 const press_radius = 34.0
 const drag_radius = 28.0
+
+// How many degrees a hop may be off the direction of its key.
+const widest_turn = 27
 
 var is_upright = is_window_tall()
 
@@ -28,10 +33,22 @@ task follow_window {
 live valley = game.puzzle.best.valley
 live chart = Chart(@valley, @is_upright)
 
+fn position(spot: Size) -> Point { @chart.at(@valley.spots[spot].place) }
+
 // The pointer that's tracing a route, and the last spot that it was over.
 data Drag { pointer: Int, spot: Size }
 
 var drag: Drag? = none
+
+// The spot that has the pointer or the focus. If it's a gate, the stones show what a flip would do,
+// unless she has just landed on it.
+var watched: Size? = none
+
+live previewed_gate = if @watched is some(spot) and spot != game.scene.trip.here() {
+  @valley.spots.get(spot)?.gate()
+} else {
+  none
+}
 
 fn press(event: PointerEvent, spot: Size) {
   if event.button != 0 { return }
@@ -53,6 +70,18 @@ fn move(event: PointerEvent) {
 
 fn release(event: PointerEvent) {
   if @drag?.pointer == event.id { @drag = none }
+}
+
+pub fn hop_toward(degrees: Int) {
+  trip = game.scene.trip
+  best = trip.neighbors().min_by(spot => turn_to(trip.here(), spot, degrees)) else return
+  if turn_to(trip.here(), best, degrees) <= widest_turn { game.go_to(best) }
+}
+
+// How many degrees the way from one spot to another is off a direction.
+fn turn_to(from: Size, to: Size, degrees: Int) -> Int {
+  bearing = (position(to) - position(from)).degrees().to_int_clamped(-180, 180)
+  ((bearing - degrees + 180).floor_mod(360) - 180).abs()
 }
 
 pub view Board() {
@@ -80,18 +109,31 @@ pub view Board() {
 
 view SpotButton(spot: Size) {
   live is_open = not game.scene.is_forecast() and game.scene.trip.refusal(spot) is none
+  live description = narration.describe_spot(game.scene, spot)
+  live gain = if @previewed_gate is some(gate) { game.scene.minutes_gained(spot, gate) } else { 0 }
 
   // The empty handler makes the spot follow a drag, whose moves then bubble up to the map.
   <g
     id="spot-{spot}"
     class="spot"
     class.open={@is_open}
-    transform={@chart.at(@valley.spots[spot].place).translate()}
+    transform={position(spot).translate()}
+    role="button"
+    tabindex={if game.scene.trip.neighbors().has(spot) { 0 } else { -1 }}
+    aria-label={@description}
+    data-tip={if @valley.spots[spot].footing is not :gravel and @drag is none { @description }}
+    on.keydown.enter={game.go_to(spot)}
+    on.keydown.space.prevent={game.go_to(spot)}
+    on.focus={@watched = spot}
+    on.blur={@watched = none}
+    on.pointerenter={@watched = spot}
+    on.pointerleave={@watched = none}
     on.pointerdown={press(event, spot)}
     on.pointermove={}
   >
     <circle class="target" r={press_radius}/>
     if @is_open { <circle class="ring" r="26"/> }
     <SpotFigure scene={game.scene} chart={@chart} spot={spot}/>
+    if @gain != 0 { <Gain minutes={@gain}/> }
   </g>
 }

@@ -40,3 +40,7 @@ path { stroke-linecap: round; stroke-linejoin: round; }
 .plait { fill: none; stroke: #55351f; stroke-width: 4; }
 .face { fill: #ecb98f; }
 .hat { fill: #283b4a; }
+
+.gain rect { fill: var(--saved); stroke: #fff; stroke-width: 2; }
+.gain.loss rect { fill: #b8322a; }
+.gain text { fill: #fff; font: 700 15px var(--font-sans); }

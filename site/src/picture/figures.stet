@@ -61,3 +61,13 @@ pub view Surveyor() {
   <circle class="face" cy="-35" r="6.5"/>
   <path class="hat" d="M -11 -37 L -6 -40 Q -6 -47 0 -47 Q 6 -47 6 -40 L 11 -37 Z"/>
 }
+
+// A tag for the minutes that a stone would gain or lose.
+pub view Gain(minutes: Int) {
+  <g class="gain" class.loss={minutes < 0} transform="translate(0 29)">
+    <rect x="-20" y="-11" width="40" height="22" rx="11"/>
+    <text>
+      if minutes < 0 { "−{-minutes}" } else { "+{minutes}" }
+    </text>
+  </g>
+}

@@ -1,0 +1,39 @@
+import test_tabs { open_tab }
+import ./first_ford { spot, spots_with, tally }
+
+with test_tabs
+
+test "the letters hop the way that they point, and do nothing where there's no spot" {
+  tab = open_tab("/")
+  for key in ["x", "q", "q", "w", "w", "c"] { tab.press(key) }
+  expect tally(tab) == ["5", "1/2"] and spots_with(tab, ".ring") == [5, 12]
+}
+
+test "the letters follow the map when it's turned upright" {
+  tab = open_tab("/")
+  tab.resize(390, 800)
+  for key in ["e", "e", "d", "a"] { tab.press(key) }
+  expect tally(tab) == ["4", "1/2"] and spots_with(tab, ".ring") == [10, 11, 16]
+}
+
+test "keys move the slider as far as its ends, undo, and start over" {
+  tab = open_tab("/")
+  for key in ["left", "q", "q", "left"] { tab.press(key) }
+  expect tally(tab) == ["1", "0/2"]
+  tab.press_in("Time", "right")
+  expect tally(tab) == ["2", "1/2"]
+  for _ in 0..25 { tab.press("right") }
+  expect tally(tab)[0] == "21"
+  tab.press("ctrl+z")
+  expect tally(tab)[0] == "1"
+  tab.press("r")
+  expect tally(tab)[0] == "0"
+}
+
+test "Tab goes through the spots next to her, and Enter hops" {
+  tab = open_tab("/")
+  tab.press_in(spot(16), "tab")
+  expect tab.is_focused(spot(21))
+  tab.press("enter")
+  expect spots_with(tab, ".ring") == [15, 19]
+}
