@@ -1,5 +1,7 @@
 import widgets/tooltips
 import ./controls { Controls }
+import ./dialogs/result { Result }
+import ./game
 import ./keys
 import ./picture/board { Board }
 
@@ -8,6 +10,7 @@ view Page() {
     <h1>"Home Before the Melt"</h1>
     <Board/>
     <Controls/>
+    if game.shows_result { <Result/> }
     <tooltips.Tooltips delay={700ms}/>
   </main>
 }

@@ -21,6 +21,11 @@ pub view Controls() {
       {@message}
     </p>
     <div class="buttons">
+      if game.trip.is_home() {
+        <button class="primary" on.click={game.show_result(true)}>
+          <Icon name={icons.star}/>"Score"
+        </button>
+      }
       <button disabled={not game.history.can_undo()} on.click={game.take_back()}>
         <Icon name={icons.undo_2}/>"Undo"
       </button>

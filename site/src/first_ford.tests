@@ -11,7 +11,9 @@
 //     3              7, marker              19
 //                10(4)     16(4)     21(11)
 //            9                15, camp
-import test_tabs { BrowserTab, css }
+import test_tabs { BrowserTab, css, wait }
+
+pub const quickest: List<Int> = [16, 7, 11, 5, 13, 12, 18, 12, 20, 19, 21, 15]
 
 pub fn spot(number: Int, part: Str = "") -> Text { css("#spot-{number} {part}") }
 
@@ -33,6 +35,12 @@ pub fn countdowns(tab: BrowserTab) -> Text {
 // This uses the keyboard, since a press of the pointer needs Chromium, which is far slower.
 pub fn hop(tab: BrowserTab, numbers: [Int]) {
   for number in numbers { tab.press_in(spot(number), "enter") }
+}
+
+// Hops, and then waits for the score.
+pub fn finish(tab: BrowserTab, numbers: [Int]) {
+  hop(tab, numbers)
+  wait(1s)
 }
 
 pub fn message(tab: BrowserTab) -> Text { tab.texts(css("#message"))[0] }

@@ -1,7 +1,9 @@
 // The game in progress, and everything that the player can do to it.
+import storage
 import extra/undo
 import ./maps/atlas { MapId }
 import ./rules/scene { Scene }
+import ./rules/score { Logbook, Score }
 import ./rules/trip { Refusal, Trip }
 import ./rules/water { Minute }
 
@@ -10,15 +12,20 @@ pub data Refused { trip: Trip, spot: Size, reason: Refusal }
 
 const playback_minute = 400ms
 
-pub var puzzle = MapId.survey(:first_ford).build()
+pub live logbook = storage.slot("logbook", Logbook {})
+
+pub var map = MapId.survey(:first_ford)
+pub var puzzle = @map.build()
 pub var trip = @puzzle.start()
 pub var refused: Refused? = none
 pub var history = undo.History<Trip>.new()
+pub var shows_result = false
 
 // Where the time slider is. It can be before the route's end, or after it.
 pub var minute: Minute = 0
 
 pub live scene = Scene(@trip, @minute)
+pub live score = Score { minutes: @trip.minutes(), par: @puzzle.par() }
 
 // Hops to a spot that's one or two hops away. If either hop is refused, she takes neither.
 pub fn go_to(goal: Size) {
@@ -38,7 +45,21 @@ pub fn go_to(goal: Size) {
   }
 
   for step in steps { change_to(step) }
+  if @trip.is_home() { arrive() }
 }
+
+action arrive() {
+  restart if running
+
+  (slug, earned) = (@map.slug(), @score)
+  @logbook.change(it => it.record(slug, earned))
+
+  // Her last hop plays out first, and the player may undo it meanwhile.
+  await sleep(600ms)
+  show_result(true)
+}
+
+pub fn show_result(is_wanted: Bool) { @shows_result = is_wanted and @trip.is_home() }
 
 fn change_to(changed: Trip) {
   @history.record(@trip)
@@ -59,7 +80,13 @@ pub fn take_back() {
 pub fn look_at(wanted: Int) {
   play.stop()
   @refused = none
+  @shows_result = false
   @minute = wanted.clamp(0, @trip.valley.flood_minute)
+}
+
+pub fn replay() {
+  look_at(0)
+  play()
 }
 
 pub fn play_or_pause() {

@@ -58,7 +58,7 @@ fn press(event: PointerEvent, spot: Size) {
 
 fn move(event: PointerEvent) {
   held = @drag else return
-  if event.id != held.pointer { return }
+  if event.id != held.pointer or game.scene.trip.is_home() { return }
   pointer =
     @chart.from_screen(Point { x: event.x, y: event.y }, Point { x: event.width, y: event.height })
   spot = @valley.spots.find_where(spot => (@chart.at(spot.place) - pointer).length() < drag_radius)

@@ -1,0 +1,27 @@
+import widgets/dialog { Dialog }
+import ../game
+import ../stars { Stars }
+
+pub view Result() {
+  live score = game.score
+  live best = game.logbook.value.best.get(game.map.slug())
+
+  <Dialog aria-label="Your score" on.close={game.show_result(false)}>
+    <div class="result">
+      <p class="award"><Stars count={@score.stars()}/></p>
+      <h2>"Home in {@score.minutes} minutes"</h2>
+      <p id="verdict">
+        if @score.minutes <= @score.par {
+          "That’s par. No trip across this stream is quicker."
+        } else {
+          "Dry boots and every marker, but it can be done in {@score.par}."
+        }
+        if @best is some(best) and best.minutes < @score.minutes { " Your best is {best.minutes}." }
+      </p>
+      <div class="row">
+        <button on.click={game.replay()}>"Watch the trip"</button>
+        <button on.click={game.start_over()}>"Try again"</button>
+      </div>
+    </div>
+  </Dialog>
+}

@@ -1,0 +1,59 @@
+import test_tabs { css, open_tab, role, wait }
+import ./first_ford { center, finish, hop, message, quickest, tally }
+
+with test_tabs
+
+test "the quickest trip earns three stars" {
+  tab = open_tab("/")
+  finish(tab, quickest)
+  expect tab.is_visible("Home in 12 minutes") and tab.count(css(".award .earned")) == 3
+  expect tab.is_visible("That’s par. No trip across this stream is quicker.")
+}
+
+test "a slower trip earns fewer, and doesn't replace the best time" {
+  tab = open_tab("/")
+  finish(tab, quickest)
+  tab.click("Try again")
+  finish(tab, [21, 15] + quickest)
+  expect tab.is_visible("Home in 14 minutes") and tab.count(css(".award .earned")) == 2
+  expect tab.texts(css("#verdict"))
+    == ["Dry boots and every marker, but it can be done in 12. Your best is 12."]
+}
+
+test "coming back with a marker missing isn't a finish" {
+  tab = open_tab("/")
+  finish(tab, [7, 15])
+  expect tab.count(role(:dialog)) == 0 and message(tab) == "1 marker still to fetch."
+}
+
+test "a last hop that's undone at once shows no score" {
+  tab = open_tab("/")
+  hop(tab, quickest)
+  tab.click("Undo")
+  wait(2s)
+  expect tab.count(role(:dialog)) == 0
+    and message(tab) == "That’s every marker. Now get back to the tent."
+}
+
+test "the trip can be watched from the start, and its score opened again" {
+  tab = open_tab("/")
+  finish(tab, quickest)
+  tab.click("Watch the trip")
+  expect tally(tab) == ["0", "0/2"]
+  wait(8s)
+  expect tally(tab) == ["12", "2/2"]
+  tab.click("Score")
+  expect tab.is_visible("Home in 12 minutes")
+}
+
+test "a drag that the score interrupts doesn't go on afterward" {
+  tab = open_tab("/")
+  hop(tab, quickest[..quickest.size - 1])
+  tab.point_at(css("#map"), center(tab, 15).0, center(tab, 15).1)
+  tab.pointer_down()
+  wait(1s)
+  tab.pointer_up()
+  tab.click("Try again")
+  tab.point_at(css("#map"), center(tab, 16).0, center(tab, 16).1)
+  expect tally(tab) == ["0", "0/2"]
+}
