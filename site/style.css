@@ -19,6 +19,10 @@
   color: var(--ink);
 }
 
+dialog { background: var(--paper); color: var(--ink); }
+dialog.roomy { width: 42rem; }
+.toasts { --toasts-inset: auto 1rem 9rem auto; }
+
 svg text { text-anchor: middle; dominant-baseline: central; }
 
 @media (prefers-reduced-motion: reduce) {

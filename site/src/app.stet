@@ -1,16 +1,22 @@
+import site
+import widgets/toasts
 import widgets/tooltips
 import ./controls { Controls }
 import ./dialogs/result { Result }
 import ./game
+import ./header { Header }
 import ./keys
 import ./picture/board { Board }
 
+const config = site.Config { base: "./" }
+
 view Page() {
   <main class="game light" on.keydown={keys.press(event)}>
-    <h1>"Home Before the Melt"</h1>
+    <Header/>
     <Board/>
     <Controls/>
     if game.shows_result { <Result/> }
+    <toasts.ToastList/>
     <tooltips.Tooltips delay={700ms}/>
   </main>
 }

@@ -1,7 +1,9 @@
 // The game in progress, and everything that the player can do to it.
+import router
 import storage
 import extra/undo
-import ./maps/atlas { MapId }
+import widgets/toasts
+import ./maps/atlas { MapId, Survey }
 import ./rules/scene { Scene }
 import ./rules/score { Logbook, Score }
 import ./rules/trip { Refusal, Trip }
@@ -12,9 +14,11 @@ pub data Refused { trip: Trip, spot: Size, reason: Refusal }
 
 const playback_minute = 400ms
 
-pub live logbook = storage.slot("logbook", Logbook {})
+live logbook = storage.slot("logbook", Logbook {})
 
-pub var map = MapId.survey(:first_ford)
+live linked_slug = router.query("map")
+
+pub var map = linked_map()
 pub var puzzle = @map.build()
 pub var trip = @puzzle.start()
 pub var refused: Refused? = none
@@ -26,6 +30,36 @@ pub var minute: Minute = 0
 
 pub live scene = Scene(@trip, @minute)
 pub live score = Score { minutes: @trip.minutes(), par: @puzzle.par() }
+
+// Without a link to a map, the player gets the first survey that they haven't finished.
+fn linked_map() -> MapId {
+  unfinished = Survey.all.first_where(survey => best_score(:survey(survey)) is none)
+  MapId.from_slug(@linked_slug else "") else :survey(unfinished else :first_ford)
+}
+
+task follow_address {
+  restart on @linked_slug
+
+  if @linked_slug is some(slug) and MapId.from_slug(slug) is none {
+    toasts.show("That link doesn’t lead to a map.", kind: :warning)
+  }
+
+  if linked_map() != @map { open(linked_map()) }
+
+  // The address always names the map, so that it can be shared, and Back can return to it.
+  if @linked_slug != @map.slug() { router.replace("?map={@map.slug()}") }
+}
+
+fn open(id: MapId) {
+  @map = id
+  @puzzle = id.build()
+  @trip = @puzzle.start()
+  @history.clear()
+  show_latest()
+}
+
+pub fn any_uncharted() -> MapId { :uncharted(u32(Random.below(1_000_000))) }
+pub fn best_score(id: MapId) -> Score? { @logbook.value.best.get(id.slug()) }
 
 // Hops to a spot that's one or two hops away. If either hop is refused, she takes neither.
 pub fn go_to(goal: Size) {

@@ -3,8 +3,9 @@ import ../game
 import ../stars { Stars }
 
 pub view Result() {
+  var next = game.map.next() else game.any_uncharted()
   live score = game.score
-  live best = game.logbook.value.best.get(game.map.slug())
+  live best = game.best_score(game.map)
 
   <Dialog aria-label="Your score" on.close={game.show_result(false)}>
     <div class="result">
@@ -21,6 +22,7 @@ pub view Result() {
       <div class="row">
         <button on.click={game.replay()}>"Watch the trip"</button>
         <button on.click={game.start_over()}>"Try again"</button>
+        <a class="button primary" autofocus href="?map={@next.slug()}">"Next map"</a>
       </div>
     </div>
   </Dialog>

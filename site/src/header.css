@@ -1,0 +1,26 @@
+header {
+  display: grid;
+  grid-template-columns: 1fr auto 1fr;
+  align-items: center;
+  column-gap: 1rem;
+  padding: 0.5rem 1.25rem;
+  background: var(--ink);
+  color: var(--paper);
+}
+
+h1, p, nav { display: flex; align-items: center; gap: 0.5rem; margin: 0; white-space: nowrap; }
+h1 { font-size: 1.35rem; letter-spacing: 0; }
+h1 :global(svg) { color: #a9f0f5; }
+p { font: italic 1.1rem var(--font-heading); }
+nav { justify-content: end; gap: 0.1rem; }
+button { color: inherit; }
+button:hover { background: #ffffff20; }
+button:focus-visible { outline-color: #a9f0f5; }
+
+@media (max-width: 760px) {
+  header { grid-template-columns: minmax(0, 1fr) auto; column-gap: 0; padding: 0.3rem 0.4rem 0.3rem 0.75rem; }
+  h1 { font-size: 1.05rem; }
+  h1 :global(svg) { display: none; }
+  p { font-size: 0.85rem; }
+  nav { grid-area: 1 / 2 / 3; }
+}

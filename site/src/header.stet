@@ -1,0 +1,20 @@
+import icons { Icon }
+import ./dialogs/maps { Maps }
+import ./game
+import ./stars { Stars }
+
+pub view Header() {
+  var shows_maps = false
+
+  <header>
+    <h1><Icon name={icons.mountain_snow}/>"Home Before the Melt"</h1>
+    <p id="map-title">
+      {game.map.title()}
+      if game.best_score(game.map) is some(best) { <Stars count={best.stars()}/> }
+    </p>
+    <nav>
+      <button class="ghost" on.click={@shows_maps = true}><Icon name={icons.map}/>"Maps"</button>
+    </nav>
+  </header>
+  if @shows_maps { <Maps on.close={@shows_maps = false}/> }
+}

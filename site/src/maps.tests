@@ -1,0 +1,76 @@
+import test_tabs { BrowserTab, css, open_blank_tab, open_tab, role, wait }
+import ./first_ford { finish, hop, quickest, tally }
+
+with test_tabs
+
+fn title(tab: BrowserTab) -> Text { tab.texts(css("#map-title"))[0] }
+
+fn choose(tab: BrowserTab, name: Str) {
+  tab.click("Maps")
+  tab.click(css(".cards a", showing: name))
+}
+
+test "another map starts afresh, with nothing to undo or left playing, and Back leaves it" {
+  tab = open_tab("/")
+  hop(tab, [7])
+  tab.click("Play")
+  choose(tab, "Milkwater")
+  wait(1s)
+  expect title(tab) == "4. Milkwater" and tab.address() == "/?map=milkwater"
+  expect tally(tab) == ["0", "0/3"] and tab.is_disabled("Undo") and tab.is_visible("Par 24")
+  expect tab.count(role(:dialog)) == 0
+  tab.back()
+  expect title(tab) == "1. First Ford"
+}
+
+test "a finish leads on to the next survey, and so does the next visit" {
+  tab = open_tab("/")
+  finish(tab, quickest)
+  tab.click("Next map")
+  expect title(tab) == "2. Plover Flats" and tab.count(role(:dialog)) == 0
+  tab.back()
+  expect title(tab) == "1. First Ford"
+  expect title(open_tab("/")) == "2. Plover Flats"
+}
+
+test "the list keeps the best of two tabs' trips, even after a reload" {
+  (one, other) = (open_tab("/"), open_tab("/"))
+  hop(other, [21, 15])
+  finish(one, quickest)
+  finish(other, quickest)
+  expect other.is_visible("Home in 14 minutes")
+  other.reload()
+  other.click("Maps")
+  expect other.texts(css(".cards a"))[..2]
+    == ["1. First Ford 1 gate, 2 markers 12 min", "2. Plover Flats 2 gates, 3 markers"]
+  expect other.count(css(".cards .earned")) == 3
+}
+
+test "today's stream goes by the player's own date" {
+  tab = open_blank_tab()
+  tab.set_time_zone("Pacific/Honolulu")
+  tab.visit("/")
+  choose(tab, "Today")
+  expect title(tab) == "The stream on 2027-02-28"
+}
+
+test "a friend who's sent an uncharted map's address gets the same map" {
+  tab = open_tab("/")
+  choose(tab, "Uncharted")
+  friend = open_tab(tab.address(), browser: "friend")
+  expect title(tab).starts_with("Uncharted stream")
+  expect friend.texts(css("main")) == tab.texts(css("main"))
+}
+
+test "a link to no map says so, and opens the season" {
+  tab = open_tab("/?map=atlantis")
+  expect title(tab) == "1. First Ford" and tab.is_visible("That link doesn’t lead to a map.")
+}
+
+test "a logbook that can't be read doesn't stop the game" {
+  tab = open_blank_tab()
+  tab.store(:local, "logbook", "[oops")
+  tab.visit("/")
+  finish(tab, quickest)
+  expect tab.count(css("#map-title .earned")) == 3
+}
