@@ -4,8 +4,8 @@ import ./game
 import ./narration
 import ./timeline { Timeline }
 
-live message = if game.refused is some(refused) {
-  narration.explain(refused)
+live message = if game.notice is some(notice) {
+  narration.explain(notice)
 } else {
   narration.narrate(game.scene, game.trip)
 }
@@ -16,7 +16,7 @@ pub view Controls() {
     <p
       id="message"
       role="status"
-      class.trouble={game.refused is not none or game.scene.trip.is_stranded()}
+      class.trouble={game.notice is some(:refused(_, _, _)) or game.scene.trip.is_stranded()}
     >
       {@message}
     </p>
@@ -25,6 +25,8 @@ pub view Controls() {
         <button class="primary" on.click={game.show_result(true)}>
           <Icon name={icons.star}/>"Score"
         </button>
+      } else {
+        <button on.click={game.ask_for_hint()}><Icon name={icons.lightbulb}/>"Hint"</button>
       }
       <button disabled={not game.history.can_undo()} on.click={game.take_back()}>
         <Icon name={icons.undo_2}/>"Undo"

@@ -4,13 +4,12 @@ import storage
 import extra/undo
 import widgets/toasts
 import ./maps/atlas { MapId, Survey }
+import ./narration { Notice }
+import ./rules/hint { Hint }
 import ./rules/scene { Scene }
 import ./rules/score { Logbook, Score }
-import ./rules/trip { Refusal, Trip }
+import ./rules/trip { Trip }
 import ./rules/water { Minute }
-
-// A hop that the player asked for, the trip that led up to it, and why she didn't take it.
-pub data Refused { trip: Trip, spot: Size, reason: Refusal }
 
 const playback_minute = 400ms
 
@@ -21,7 +20,7 @@ live linked_slug = router.query("map")
 pub var map = linked_map()
 pub var puzzle = @map.build()
 pub var trip = @puzzle.start()
-pub var refused: Refused? = none
+pub var notice: Notice? = none
 pub var history = undo.History<Trip>.new()
 pub var shows_result = false
 
@@ -30,6 +29,12 @@ pub var minute: Minute = 0
 
 pub live scene = Scene(@trip, @minute)
 pub live score = Score { minutes: @trip.minutes(), par: @puzzle.par() }
+
+pub live hinted_spot = if @notice is some(:hint(advice) | :last_chance(advice)) {
+  some(advice.spot)
+} else {
+  none
+}
 
 // Without a link to a map, the player gets the first survey that they haven't finished.
 fn linked_map() -> MapId {
@@ -70,7 +75,7 @@ pub fn go_to(goal: Size) {
   var steps = List<Trip>()
   for spot in longer.way_to(goal) {
     longer.hop(spot) catch reason {
-      @refused = Refused { trip: longer, spot, reason }
+      @notice = :refused(longer, spot, reason)
       return
     }
 
@@ -113,9 +118,16 @@ pub fn take_back() {
 
 pub fn look_at(wanted: Int) {
   play.stop()
-  @refused = none
+  @notice = none
   @shows_result = false
   @minute = wanted.clamp(0, @trip.valley.flood_minute)
+}
+
+pub fn ask_for_hint() {
+  advice = Hint.for_trip(@scene.trip) else return
+  is_too_late = advice.minute < @scene.trip.minutes()
+  look_at(advice.minute)
+  @notice = if is_too_late { :last_chance(advice) } else { :hint(advice) }
 }
 
 pub fn replay() {
@@ -132,7 +144,7 @@ pub action play() {
   restart if running
 
   last = if @trip.is_home() { @trip.minutes() } else { @trip.valley.flood_minute }
-  @refused = none
+  @notice = none
   if @minute == @trip.minutes() or @minute >= last { @minute = 0 }
   while @minute < last {
     await sleep(playback_minute)

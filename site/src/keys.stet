@@ -4,7 +4,7 @@ import ./game
 import ./picture/board
 
 // A hop's direction is in degrees, clockwise from the right of the screen.
-pub type Action = hop(degrees: Int) | earlier | later | play | undo | start_over
+pub type Action = hop(degrees: Int) | earlier | later | play | hint | undo | start_over
 
 pub const commands: List<Command<Action>> = [
   Command { id: :hop(-135), label: "Hop up and left", keys: "q" },
@@ -18,6 +18,7 @@ pub const commands: List<Command<Action>> = [
   Command { id: :earlier, label: "A minute earlier", keys: "left" },
   Command { id: :later, label: "A minute later", keys: "right" },
   Command { id: :play, label: "Play or pause", keys: "p" },
+  Command { id: :hint, label: "Hint", keys: "h" },
   Command { id: :undo, label: "Undo", keys: "mod+z" },
   Command { id: :start_over, label: "Start over", keys: "r" },
 ]
@@ -31,6 +32,7 @@ pub fn press(event: KeyEvent) {
     :earlier => game.look_at(game.minute - 1)
     :later => game.look_at(game.minute + 1)
     :play => game.play_or_pause()
+    :hint => game.ask_for_hint()
     :undo => game.take_back()
     :start_over => game.start_over()
   }

@@ -1,13 +1,19 @@
 // The game in words: what has just happened, what to do next, and what each spot is.
-import ./game { Refused }
+import ./rules/hint { Hint }
 import ./rules/scene { Outlook, Scene }
-import ./rules/trip { Trip }
+import ./rules/trip { Refusal, Trip }
 
-pub fn explain(refused: Refused) -> Text {
-  match refused.reason {
-    :already_home => "She’s already home. Undo, or start over to try for a quicker trip."
-    :out_of_reach => "That’s too far to hop. Pick one of the ringed spots."
-    :under_water => explain_water(refused.trip, refused.spot)
+// The answer to something that the player asked for. A refusal has the trip that led up to it.
+pub type Notice = refused(trip: Trip, spot: Size, reason: Refusal) | hint(Hint) | last_chance(Hint)
+
+pub fn explain(notice: Notice) -> Text {
+  match notice {
+    :refused(_, _, :already_home) =>
+      "She’s already home. Undo, or start over to try for a quicker trip."
+    :refused(_, _, :out_of_reach) => "That’s too far to hop. Pick one of the ringed spots."
+    :refused(trip, spot, :under_water) => explain_water(trip, spot)
+    :hint(advice) => "Hop to the green ring, and she can be home at minute {advice.home_at}."
+    :last_chance(advice) => "That route can’t get her home. Her last chance was here, at minute {advice.minute}, by the green ring."
   }
 }
 

@@ -9,6 +9,7 @@
 .target { fill: transparent; }
 .ring { fill: #fff8ec70; stroke: var(--route); stroke-width: 2.5; animation: beckon 1.6s ease-in-out infinite; }
 .spot:hover .ring { fill: #fff8ecd0; stroke-width: 4; }
+.spot .ring.hinted { r: 32px; fill: #c9f7c0c0; stroke: var(--saved); stroke-width: 6; }
 
 @keyframes beckon {
   50% { scale: 1.1; }

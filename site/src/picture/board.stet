@@ -132,7 +132,9 @@ view SpotButton(spot: Size) {
     on.pointermove={}
   >
     <circle class="target" r={press_radius}/>
-    if @is_open { <circle class="ring" r="26"/> }
+    if @is_open {
+      <circle class="ring" class.hinted={game.hinted_spot == spot} r="26"/>
+    }
     <SpotFigure scene={game.scene} chart={@chart} spot={spot}/>
     if @gain != 0 { <Gain minutes={@gain}/> }
   </g>
