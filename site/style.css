@@ -20,6 +20,9 @@
 }
 
 dialog { background: var(--paper); color: var(--ink); }
+dialog :is(h2, h3) { font-family: var(--font-heading); }
+dialog.roomy h2 { font-size: 1.5rem; }
+dialog.roomy h3 { font-size: 1.15rem; }
 dialog.roomy { width: 42rem; }
 .toasts { --toasts-inset: auto 1rem 9rem auto; }
 

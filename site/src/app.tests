@@ -1,5 +1,5 @@
 import test_tabs { css, open_tab }
-import ./first_ford { countdowns, spot, spots_with, units }
+import ./first_ford { countdowns, hop, spot, spots_with, tally, units }
 
 with test_tabs
 
@@ -30,4 +30,20 @@ test "each spot says what it is" {
     "Stone, dry for 3 more minutes. The water is at 2, and covers it at 3.",
     "Stone with a marker, under water. The water is at 5, and covers it at 1.",
   ]
+}
+
+test "the first survey teaches one thing at a time" {
+  tab = open_tab("/")
+  for (number, word) in [(16, "number"), (7, "gate"), (11, "slider")] {
+    hop(tab, [number])
+    expect tab.has_text(css("#tip"), word)
+  }
+}
+
+test "the keys do nothing while the help is open" {
+  tab = open_tab("/")
+  tab.click("How to play")
+  expect tab.is_visible("Landing on a gate flips it.")
+  for key in ["q", "escape", "q"] { tab.press(key) }
+  expect tally(tab) == ["1", "0/2"]
 }

@@ -10,8 +10,9 @@ footer {
 .tally dt { font-size: 0.7rem; letter-spacing: 0.08em; text-transform: uppercase; color: #5c6a6c; }
 .tally dd { margin: 0; font: 700 1.6rem/1.1 var(--font-heading); font-variant-numeric: lining-nums; }
 
-#message { margin: 0; font: 1.12rem/1.25 var(--font-heading); }
-#message.trouble { color: #a3271f; }
+p { margin: 0; font: 1.12rem/1.25 var(--font-heading); }
+.trouble { color: #a3271f; }
+#tip { color: #136a7d; }
 .buttons { display: flex; gap: 0.5rem; }
 
 @media (max-width: 760px) {
@@ -24,5 +25,5 @@ footer {
   .buttons :global(svg) { display: none; }
 
   /* Its height is fixed, so that a longer message doesn't move the map under a finger. */
-  #message { grid-area: 1 / 1 / 2 / -1; height: 3.75em; align-content: center; font-size: 0.98rem; }
+  p { grid-area: 1 / 1 / 2 / -1; height: 3.75em; align-content: center; font-size: 0.98rem; }
 }

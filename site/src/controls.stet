@@ -6,19 +6,23 @@ import ./timeline { Timeline }
 
 live message = if game.notice is some(notice) {
   narration.explain(notice)
+} else if game.play.running {
+  "The afternoon wears on, and the water rises."
 } else {
   narration.narrate(game.scene, game.trip)
 }
 
+live is_teaching =
+  game.map == :survey(:first_ford) and game.notice is none and game.minute == game.trip.minutes()
+
+live is_trouble = game.notice is some(:refused(_, _, _)) or game.scene.trip.is_stranded()
+
 pub view Controls() {
   <footer>
     <Tally/>
-    <p
-      id="message"
-      role="status"
-      class.trouble={game.notice is some(:refused(_, _, _)) or game.scene.trip.is_stranded()}
-    >
-      {@message}
+    <p role="status">
+      <span id="message" class.trouble={@is_trouble}>{@message}</span>
+      if @is_teaching and narration.tip(game.trip) is some(tip) { <em id="tip">" {tip}"</em> }
     </p>
     <div class="buttons">
       if game.trip.is_home() {

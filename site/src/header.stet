@@ -1,10 +1,12 @@
 import icons { Icon }
+import ./dialogs/help { Help }
 import ./dialogs/maps { Maps }
 import ./game
 import ./stars { Stars }
 
 pub view Header() {
   var shows_maps = false
+  var shows_help = false
 
   <header>
     <h1><Icon name={icons.mountain_snow}/>"Home Before the Melt"</h1>
@@ -14,7 +16,11 @@ pub view Header() {
     </p>
     <nav>
       <button class="ghost" on.click={@shows_maps = true}><Icon name={icons.map}/>"Maps"</button>
+      <button class="ghost" aria-label="How to play" on.click={@shows_help = true}>
+        <Icon name={icons.circle_question_mark}/><span class="wide-only">"How to play"</span>
+      </button>
     </nav>
   </header>
+  if @shows_help { <Help on.close={@shows_help = false}/> }
   if @shows_maps { <Maps on.close={@shows_maps = false}/> }
 }

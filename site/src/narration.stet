@@ -61,6 +61,17 @@ fn describe_progress(scene: Scene) -> Text {
   "{left.with_noun("marker", "markers")} still to fetch."
 }
 
+// What a newcomer needs to know at this point of the first survey.
+pub fn tip(trip: Trip) -> Str? {
+  if trip.minutes() == 0 or trip.is_home() or trip.is_stranded() { return none }
+  if not trip.flips().is_empty() { return "Move the slider to see the flood at any minute." }
+  if trip.neighbors().any(spot => trip.valley.spots[spot].gate() is not none) {
+    return "Land on the gate to send its water down the other branch."
+  }
+
+  "A stone’s number is how many more minutes it stays dry."
+}
+
 // The gate has just been flipped, so what flipping it back would gain is what has been lost.
 fn describe_flip(scene: Scene, gate: Size) -> Text {
   losses = List.filled_by(scene.trip.valley.spots.size, spot => scene.minutes_gained(spot, gate))

@@ -1,0 +1,64 @@
+import widgets/dialog { Dialog }
+import widgets/shortcuts
+import ../keys
+import ../picture/figures { Flag, Gate, Stone, Surveyor, Tent }
+
+pub view Help(on.close) {
+  <Dialog class="roomy" aria-label="How to play" on.close={on.close()}>
+    <header class="row">
+      <h2>"How to play"</h2>
+      <button class="ghost end" on.click={on.close()}>"Close"</button>
+    </header>
+    <ul>
+      <Entry
+        title="Trace her hops."
+        text="Drag along the dotted trails, or tap each spot. A hop takes one minute."
+      >
+        <g transform="translate(0 22)"><Surveyor/></g>
+      </Entry>
+      <Entry
+        title="Bring every marker home."
+        text="Be back at the tent before the melt. Par is the quickest trip there is."
+      >
+        <g transform="translate(-10 10)"><Tent/></g>
+        <g transform="translate(17 12)"><Flag/></g>
+      </Entry>
+      <Entry
+        title="Watch the stones."
+        text="A number is how many more minutes one stays dry. A blank one lasts until the melt."
+      >
+        <Stone outlook={:dry_for(3)}/>
+      </Entry>
+      <Entry
+        title="Keep her boots dry."
+        text="She can’t land on a drowned stone. Send its water elsewhere, and it comes back up."
+      >
+        <Stone outlook={:under_water}/>
+      </Entry>
+      <Entry
+        title="Landing on a gate flips it."
+        text="All its water takes the other branch, and the stones’ times change. Point at a gate to see how."
+      >
+        <Gate downstream={0.0} open={-35.0} shut={35.0}/>
+      </Entry>
+      <Entry
+        title="The water keeps rising."
+        text="Slanted numbers count its units. Move the time slider to look ahead, or back along her route."
+      >
+        <path class="sample-water" d="M -26 12 L 26 -12"/>
+        <text>"6"</text>
+      </Entry>
+    </ul>
+    <details>
+      <summary>"Keyboard"</summary>
+      <shortcuts.Sheet commands={keys.commands}/>
+    </details>
+  </Dialog>
+}
+
+view Entry(title: Str, text: Str, children: view()) {
+  <li>
+    <svg viewBox="-44 -44 88 88" aria-hidden="true">children()</svg>
+    <p><strong>{title}</strong>" {text}"</p>
+  </li>
+}
