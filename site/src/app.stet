@@ -1,6 +1,5 @@
 import site
 import widgets/toasts
-import widgets/tooltips
 import ./controls { Controls }
 import ./dialogs/result { Result }
 import ./game
@@ -17,6 +16,5 @@ view Page() {
     <Controls/>
     if game.shows_result { <Result/> }
     <toasts.ToastList/>
-    <tooltips.Tooltips delay={700ms}/>
   </main>
 }

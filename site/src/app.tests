@@ -10,7 +10,7 @@ test "the map shows what's under water, how long the rest has, and where the mar
   expect spots_with(tab, ".sunk") == [13, 18]
   expect countdowns(tab) == "2:8 4:5 6:0 8:3 10:9 16:9"
   expect spots_with(tab, ".marker") == [7, 18]
-  expect spots_with(tab, ".canvas") == [15] and spots_with(tab, ".wheel") == [11]
+  expect spots_with(tab, ".wheel") == [11]
 }
 
 test "pointing at the gate shows the minutes that each stone would gain or lose" {
@@ -18,6 +18,7 @@ test "pointing at the gate shows the minutes that each stone would gain or lose"
   tab.hover(spot(11))
   expect spots_with(tab, ".gain") == [13, 14, 18, 20, 21]
   expect tab.texts(css(".gain")) == ["+21", "−21", "+21", "−8", "−5"]
+  expect tab.has_text(css(".caption"), "Sluice gate.")
   tab.hover(spot(7))
   expect spots_with(tab, ".gain") == []
 }
@@ -46,4 +47,16 @@ test "the keys do nothing while the help is open" {
   expect tab.is_visible("Landing on a gate flips it.")
   for key in ["q", "escape", "q"] { tab.press(key) }
   expect tally(tab) == ["1", "0/2"]
+}
+
+test "the page fits a phone either way up, and a long message doesn't move the map" {
+  tab = open_tab("/")
+  (width, height) = each((360, 640), (844, 390))
+  tab.resize(width, height)
+  before = tab.bounding_box(css("#map"))
+  hop(tab, [7, 11])
+  expect tab.bounding_box(css("#map")) == before
+  expect not tab.overflows_horizontally(css("html, header, footer"))
+  footer = tab.bounding_box(css("footer"))
+  expect footer.y + footer.height <= F64(height) + 0.5
 }

@@ -4,13 +4,21 @@ footer {
   align-items: center;
   gap: 0.25rem 1.5rem;
   padding: 0.6rem 1.25rem;
+  overflow: clip;
 }
 
 .tally { display: flex; gap: 1.25rem; margin: 0; }
 .tally dt { font-size: 0.7rem; letter-spacing: 0.08em; text-transform: uppercase; color: #5c6a6c; }
 .tally dd { margin: 0; font: 700 1.6rem/1.1 var(--font-heading); font-variant-numeric: lining-nums; }
 
-p { margin: 0; font: 1.12rem/1.25 var(--font-heading); }
+/* Its height is fixed, so that a longer message doesn't move the map under a finger. */
+p {
+  height: 2.8rem;
+  margin: 0;
+  align-content: center;
+  font: clamp(0.85rem, 1.5vw, 1.12rem) / 1.12 var(--font-heading);
+}
+
 .trouble { color: #a3271f; }
 #tip { color: #136a7d; }
 .buttons { display: flex; gap: 0.5rem; }
@@ -23,7 +31,9 @@ p { margin: 0; font: 1.12rem/1.25 var(--font-heading); }
   .buttons { justify-content: end; gap: 0.3rem; }
   .buttons button { padding-inline: 0.55rem; }
   .buttons :global(svg) { display: none; }
+  p { grid-area: 1 / 1 / 2 / -1; height: 3.2rem; font-size: 0.95rem; }
+}
 
-  /* Its height is fixed, so that a longer message doesn't move the map under a finger. */
-  p { grid-area: 1 / 1 / 2 / -1; height: 3.75em; align-content: center; font-size: 0.98rem; }
+@media (max-height: 500px) {
+  footer { row-gap: 0; padding-block: 0.1rem; }
 }

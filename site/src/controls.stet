@@ -44,11 +44,10 @@ pub view Controls() {
 }
 
 view Tally() {
-  live valley = game.trip.valley
-  live found = @valley.markers.size - game.scene.trip.markers_left().size
+  live trip = game.scene.trip
 
   <dl class="tally">
     <div><dt>"Minute"</dt><dd>"{game.scene.minute}"</dd></div>
-    <div><dt>"Markers"</dt><dd>"{@found}/{@valley.markers.size}"</dd></div>
+    <div><dt>"Markers"</dt><dd>"{@trip.markers_found()}/{@trip.valley.markers.size}"</dd></div>
   </dl>
 }

@@ -24,3 +24,7 @@ button:focus-visible { outline-color: #a9f0f5; }
   p { font-size: 0.85rem; }
   nav { grid-area: 1 / 2 / 3; }
 }
+
+@media (max-height: 500px) {
+  header { padding-block: 0; }
+}

@@ -16,9 +16,9 @@ button { margin-inline-end: 1.25rem; border-radius: 50%; }
   white-space: nowrap;
 }
 
-.event { top: 14px; width: 11px; height: 15px; }
-.found { background: #e0257b; clip-path: polygon(0 0, 100% 33%, 18% 62%, 18% 100%, 0 100%); }
-.flipped { top: 17px; height: 11px; translate: -50%; border: 3px solid #55351f; border-radius: 50%; }
+.event { top: 7px; width: 11px; height: 22px; }
+.found { background: #e0257b; clip-path: polygon(0 0, 100% 24%, 18% 48%, 18% 100%, 0 100%); }
+.flipped { top: 12px; height: 11px; translate: -50%; border: 3px solid #55351f; border-radius: 50%; }
 
 /* The thumb's middle stops half its width short of each end, so the slider overhangs by that. */
 input {

@@ -31,7 +31,7 @@ test "rising water can strand her, and a drowned stone is refused with the reaso
   expect spots_with(tab, ".ring") == []
   expect message(tab) == "She’s stranded, with nowhere dry to hop. Undo, or start over."
   hop(tab, [4])
-  expect tally(tab) == ["6", "1/2"]
+  expect tally(tab) == ["6", "1/2"] and spots_with(tab, ".refused") == [4]
   expect message(tab)
     == "That stone is under water at minute 7. It takes 6 units to cover it, and its channel carries 6."
 }
@@ -108,4 +108,12 @@ test "a finger traces a route, and an interrupted touch keeps what it traced" {
   expect tally(tab) == ["2", "1/2"]
   tab.tap(spot(11, ".wheel"))
   expect tally(tab) == ["3", "1/2"]
+}
+
+test "the tent stands by the camp, and a press on it takes her there" {
+  tab = open_tab("/")
+  expect tab.bounding_box(css("#tent")).overlaps(tab.bounding_box(spot(15)))
+  hop(tab, [7])
+  tab.click(css("#tent"))
+  expect tally(tab) == ["4", "1/2"] and tab.count(css(".carried")) == 1
 }

@@ -16,3 +16,30 @@
 }
 
 .spot:focus-visible .target { stroke: var(--ink); stroke-width: 3; }
+
+.refused { fill: none; stroke: #b8322a; stroke-width: 3; stroke-dasharray: 6 5; animation: splash 0.4s ease-out; }
+
+@keyframes splash {
+  from { scale: 0.4; }
+  60% { scale: 1.3; }
+}
+
+.caption {
+  position: absolute;
+  bottom: 0.5rem;
+  left: 0.5rem;
+  max-width: 15rem;
+  margin: 0;
+  padding: 0.35rem 0.65rem;
+  border-radius: 8px;
+  background: #1d3239e6;
+  color: var(--paper);
+  font-size: 0.85rem;
+  line-height: 1.3;
+  pointer-events: none;
+}
+
+/* A finger leaves the focus on a spot, and the caption would then stay over a small screen's map. */
+@media (hover: none) {
+  .caption { display: none; }
+}

@@ -3,7 +3,7 @@ import ../game
 import ../narration
 import ./channels { Channels }
 import ./chart { Chart }
-import ./figures { Gain }
+import ./figures { Gain, Tent }
 import ./point { Point }
 import ./route { Route, Trails, Walker }
 import ./scenery { Flood, Glacier, Land }
@@ -35,20 +35,33 @@ live chart = Chart(@valley, @is_upright)
 
 fn position(spot: Size) -> Point { @chart.at(@valley.spots[spot].place) }
 
+// The tent stands on a knoll beside the camp's spot, above the flood.
+live camp_place = @valley.spots[@valley.camp].place
+live tent = @chart.point(F64(@camp_place.along) + 0.72, F64(@camp_place.across) + 0.28)
+
+fn spot_near(pointer: Point) -> Size? {
+  if (@tent - pointer).length() < drag_radius { return @valley.camp }
+  @valley.spots.find_where(spot => (@chart.at(spot.place) - pointer).length() < drag_radius)
+}
+
 // The pointer that's tracing a route, and the last spot that it was over.
 data Drag { pointer: Int, spot: Size }
 
 var drag: Drag? = none
 
-// The spot that has the pointer or the focus. If it's a gate, the stones show what a flip would do,
-// unless she has just landed on it.
+// The spot that has the pointer or the focus gets a caption, unless she's standing on it. If it's a
+// gate, the stones also show what a flip would do.
 var watched: Size? = none
 
-live previewed_gate = if @watched is some(spot) and spot != game.scene.trip.here() {
-  @valley.spots.get(spot)?.gate()
+live watched_spot = if @watched is some(spot)
+    and spot < @valley.spots.size
+    and spot != game.scene.trip.here() {
+  @watched
 } else {
   none
 }
+
+live previewed_gate = if @watched_spot is some(spot) { @valley.spots[spot].gate() } else { none }
 
 fn press(event: PointerEvent, spot: Size) {
   if event.button != 0 { return }
@@ -61,8 +74,7 @@ fn move(event: PointerEvent) {
   if event.id != held.pointer or game.scene.trip.is_home() { return }
   pointer =
     @chart.from_screen(Point { x: event.x, y: event.y }, Point { x: event.width, y: event.height })
-  spot = @valley.spots.find_where(spot => (@chart.at(spot.place) - pointer).length() < drag_radius)
-    else return
+  spot = spot_near(pointer) else return
   if spot == held.spot { return }
   @drag = Drag { ..held, spot }
   game.go_to(spot)
@@ -102,8 +114,19 @@ pub view Board() {
       for spot in 0..@valley.spots.size { <SpotButton spot={spot}/> }
       <Flood chart={@chart} has_risen={game.scene.is_flooded()}/>
       <Glacier chart={@chart}/>
+      <g
+        id="tent"
+        transform={@tent.translate()}
+        on.pointerdown={press(event, @valley.camp)}
+        on.pointermove={}
+      >
+        <Tent/>
+      </g>
       <Walker scene={game.scene} chart={@chart}/>
     </svg>
+    if @watched_spot is some(spot) and @valley.spots[spot].footing is not :gravel {
+      <p class="caption" aria-hidden="true">{narration.describe_spot(game.scene, spot)}</p>
+    }
   </div>
 }
 
@@ -121,7 +144,6 @@ view SpotButton(spot: Size) {
     role="button"
     tabindex={if game.scene.trip.neighbors().has(spot) { 0 } else { -1 }}
     aria-label={@description}
-    data-tip={if @valley.spots[spot].footing is not :gravel and @drag is none { @description }}
     on.keydown.enter={game.go_to(spot)}
     on.keydown.space.prevent={game.go_to(spot)}
     on.focus={@watched = spot}
@@ -136,6 +158,9 @@ view SpotButton(spot: Size) {
       <circle class="ring" class.hinted={game.hinted_spot == spot} r="26"/>
     }
     <SpotFigure scene={game.scene} chart={@chart} spot={spot}/>
+    if game.notice is some(:refused(_, refused, _)) and refused == spot {
+      <circle class="refused" r="26"/>
+    }
     if @gain != 0 { <Gain minutes={@gain}/> }
   </g>
 }

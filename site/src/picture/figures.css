@@ -26,7 +26,10 @@ path { stroke-linecap: round; stroke-linejoin: round; }
 
 .pole { stroke: #3a2c26; stroke-width: 3; }
 .pennant { fill: #e0257b; stroke: #fff; stroke-width: 1.8; }
+.taken { opacity: 0; scale: 1.6; translate: 0 -34px; pointer-events: none; transition: all 0.7s ease-out; }
 
+.knoll { fill: #7fa06a; }
+.knoll-side { fill: #857a66; }
 .canvas, .canvas-side { stroke: #70480f; stroke-width: 1.5; }
 .canvas { fill: #ffcb45; }
 .canvas-side { fill: #e8a223; }

@@ -38,19 +38,28 @@ pub view Gate(downstream: F64, open: F64, shut: F64) {
 
 pub view Footprint() { <circle class="footprint" r="9"/> }
 
-pub view Flag() {
-  <path class="pole" d="M 0 0 V -36"/>
-  <path class="pennant" d="M 1 -37 L 26 -28 L 1 -18 Z"/>
+pub view Flag(is_taken: Bool = false) {
+  <g class={if is_taken { "taken" } else { "marker" }}>
+    <path class="pole" d="M 0 0 V -36"/>
+    <path class="pennant" d="M 1 -37 L 26 -28 L 1 -18 Z"/>
+  </g>
 }
 
 pub view Tent() {
+  <ellipse class="knoll-side" cx="2" cy="15" rx="35" ry="17"/>
+  <ellipse class="knoll" cx="2" cy="8" rx="34" ry="16"/>
   <ellipse class="shadow" cx="3" cy="13" rx="28" ry="5"/>
   <path class="canvas-side" d="M -7 -19 L 13 -17 L 28 10 L 10 13 Z"/>
   <path class="canvas" d="M -7 -19 L 10 13 H -24 Z"/>
   <path class="doorway" d="M -7 -6 L 0 13 H -14 Z"/>
 }
 
-pub view Surveyor() {
+pub view Surveyor(carried: Int = 0) {
+  for marker in 0..carried {
+    <g class="carried" transform="translate(-11 -24) rotate({-8 - marker * 15}) scale(-0.5 0.65)">
+      <Flag/>
+    </g>
+  }
   <ellipse class="shadow" cy="3" rx="12" ry="4.5"/>
   <path class="legs" d="M -4 -12 V 1 h -2 M 4 -12 V 1 h 2"/>
   <path class="staff" d="M 15 2 V -46"/>

@@ -1,5 +1,5 @@
 path { fill: none; stroke-linecap: round; }
-.trails { stroke: #6f664f; stroke-width: 2.6; stroke-dasharray: 0.1 8; opacity: 0.6; }
+.trails { stroke: #6b5f45; stroke-width: 2.8; stroke-dasharray: 0.1 6; opacity: 0.8; }
 .edge { stroke: #fff8ec; stroke-width: 7; }
 .ink { stroke: var(--route); stroke-width: 3.6; }
 .ahead, .left-behind { opacity: 0.4; }

@@ -52,6 +52,6 @@ pub view Walker(scene: Scene, chart: Chart) {
     style.translate="{@at.x.round()}px {@at.y.round()}px"
   >
     // A new key plays the jump again.
-    <g class="jump" key={scene.trip.minutes()}><Surveyor/></g>
+    <g class="jump" key={scene.trip.minutes()}><Surveyor carried={scene.trip.markers_found()}/></g>
   </g>
 }

@@ -7,8 +7,8 @@
 .turf { fill: #aebd85; }
 
 .grit, .pebbles, .flowers, .crevasses { fill: none; stroke-linecap: round; }
-.grit { stroke: #bdb39c; stroke-width: 2; }
-.pebbles { stroke: #c5bca7; stroke-width: 5; }
+.grit { stroke: #c4baa3; stroke-width: 2; }
+.pebbles { stroke: #cbc2ad; stroke-width: 5; }
 .flowers { stroke: #8f7cc4; stroke-width: 4; }
 .flowers.pale { stroke: #fbf6e4; }
 
@@ -21,7 +21,6 @@
 .crevasses { stroke: #a5d4e4; stroke-width: 2.5; stroke-linejoin: round; }
 
 .flood {
-  fill: #3fa9c0eb;
   stroke: #eaf7f3;
   stroke-width: 5;
   opacity: 0;
@@ -30,3 +29,5 @@
 }
 
 .flood.risen { opacity: 1; }
+.floodwater { fill: #3fa9c0d0; }
+.waves { fill: none; stroke: #eaf7f3a0; stroke-width: 2; stroke-linecap: round; }

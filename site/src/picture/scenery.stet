@@ -42,5 +42,9 @@ pub view Glacier(chart: Chart) {
 pub view Flood(chart: Chart, has_risen: Bool) {
   live outline = contour(chart, 0.2)
 
-  <path class="flood" class.risen={has_risen} d={@outline}/>
+  <pattern id="waves" width="110" height="70" patternUnits="userSpaceOnUse">
+    <rect class="floodwater" width="110" height="70"/>
+    <path class="waves" d="M 8 18 q 6 -7 12 0 t 12 0 t 12 0 M 62 53 q 6 -7 12 0 t 12 0"/>
+  </pattern>
+  <path class="flood" fill="url(#waves)" class.risen={has_risen} d={@outline}/>
 }

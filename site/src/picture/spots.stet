@@ -2,7 +2,7 @@
 import ../rules/scene { Scene }
 import ../rules/water { Side, Stream }
 import ./chart { Chart }
-import ./figures { Flag, Footprint, Gate, Stone, Tent }
+import ./figures { Flag, Footprint, Gate, Stone }
 
 pub view SpotFigure(scene: Scene, chart: Chart, spot: Size) {
   live valley = scene.trip.valley
@@ -18,13 +18,9 @@ pub view SpotFigure(scene: Scene, chart: Chart, spot: Size) {
       />
     }
   }
-  if spot == @valley.camp { <g transform="translate(-36 10)"><Tent/></g> }
-  if scene.trip.markers_left().has(spot) {
-    <g
-      class="marker"
-      transform={if @valley.spots[spot].footing is not :gravel { "translate(14 -9)" }}
-    >
-      <Flag/>
+  if @valley.markers.has(spot) {
+    <g transform={if @valley.spots[spot].footing is not :gravel { "translate(-13 -10)" }}>
+      <Flag is_taken={scene.trip.route.has(spot)}/>
     </g>
   }
 }

@@ -36,6 +36,8 @@ pub fn Trip.markers_left(self) -> List<Size> {
   @valley.markers.filter(marker => not @route.has(marker))
 }
 
+pub fn Trip.markers_found(self) -> Int { @valley.markers.size - @markers_left().size }
+
 // Why she can't hop there next, or none if she can.
 pub fn Trip.refusal(self, to: Size) -> Refusal? {
   if @is_home() { return :already_home }
