@@ -27,6 +27,7 @@ pub var shows_result = false
 // Where the time slider is. It can be before the route's end, or after it.
 pub var minute: Minute = 0
 
+pub live valley = @puzzle.best.valley
 pub live scene = Scene(@trip, @minute)
 pub live score = Score { minutes: @trip.minutes(), par: @puzzle.par() }
 

@@ -1,20 +1,19 @@
 // The keyboard. The letters round S point the way, as on a compass.
 import widgets/shortcuts { Command }
 import ./game
-import ./picture/board
+import ./picture/gestures
 
-// A hop's direction is in degrees, clockwise from the right of the screen.
-pub type Action = hop(degrees: Int) | earlier | later | play | hint | undo | start_over
+pub type Action = hop(right: Int, down: Int) | earlier | later | play | hint | undo | start_over
 
 pub const commands: List<Command<Action>> = [
-  Command { id: :hop(-135), label: "Hop up and left", keys: "q" },
-  Command { id: :hop(-90), label: "Hop up", keys: "w" },
-  Command { id: :hop(-45), label: "Hop up and right", keys: "e" },
-  Command { id: :hop(180), label: "Hop left", keys: "a" },
-  Command { id: :hop(0), label: "Hop right", keys: "d" },
-  Command { id: :hop(135), label: "Hop down and left", keys: "z" },
-  Command { id: :hop(90), label: "Hop down", keys: "x" },
-  Command { id: :hop(45), label: "Hop down and right", keys: "c" },
+  Command { id: :hop(-1, -1), label: "Hop up and left", keys: "q" },
+  Command { id: :hop(0, -1), label: "Hop up", keys: "w" },
+  Command { id: :hop(1, -1), label: "Hop up and right", keys: "e" },
+  Command { id: :hop(-1, 0), label: "Hop left", keys: "a" },
+  Command { id: :hop(1, 0), label: "Hop right", keys: "d" },
+  Command { id: :hop(-1, 1), label: "Hop down and left", keys: "z" },
+  Command { id: :hop(0, 1), label: "Hop down", keys: "x" },
+  Command { id: :hop(1, 1), label: "Hop down and right", keys: "c" },
   Command { id: :earlier, label: "A minute earlier", keys: "left" },
   Command { id: :later, label: "A minute later", keys: "right" },
   Command { id: :play, label: "Play or pause", keys: "p" },
@@ -28,7 +27,7 @@ var listener = shortcuts.Listener()
 pub fn press(event: KeyEvent) {
   action = @listener.press(event, commands) else return
   match action {
-    :hop(degrees) => board.hop_toward(degrees)
+    :hop(right, down) => gestures.hop_toward(right, down)
     :earlier => game.look_at(game.minute - 1)
     :later => game.look_at(game.minute + 1)
     :play => game.play_or_pause()

@@ -14,7 +14,7 @@ pub table Survey | title: Str | length: Size | width: Size | gates: Size | marke
   milkwater    | "Milkwater"    | 5 | 4 | 3 | 3 | 262
   driftwood    | "Driftwood"    | 6 | 4 | 3 | 4 | 3
   the_plait    | "The Plait"    | 7 | 3 | 4 | 4 | 269
-  cold_feet | "Cold Feet" | 6 | 5 | 4 | 4 | 65
+  cold_feet    | "Cold Feet"    | 6 | 5 | 4 | 4 | 65
   five_gates   | "Five Gates"   | 7 | 5 | 5 | 5 | 181
   last_light   | "Last Light"   | 7 | 5 | 6 | 6 | 242
 }

@@ -59,6 +59,18 @@ pub fn Chart.point(self, along: F64, across: F64) -> Point {
 
 pub fn Chart.at(self, place: Place) -> Point { @point(F64(place.along), F64(place.across)) }
 
+// The tent stands on a knoll beside the camp's spot, on whichever side has room for it.
+pub fn Chart.knoll(self, camp: Place) -> Point {
+  along = F64(camp.along)
+  @point(if along < @length { along + 0.72 } else { along - 0.72 }, F64(camp.across) + 0.28)
+}
+
+// Which way one place lies from another on the screen, as -1, 0 or 1 to the right and down.
+pub fn Chart.heading(self, from: Place, to: Place) -> (Int, Int) {
+  (along, across) = ((to.along - from.along).clamp(-1, 1), (to.across - from.across).clamp(-1, 1))
+  if @is_upright { (-across, along) } else { (along, across) }
+}
+
 // The point that's a share `t` of the way down a channel. The curve is a Hermite spline.
 pub fn Chart.down_channel(self, from: Junction, to: Junction, t: F64) -> Point {
   rest = 1.0 - t
