@@ -10,6 +10,7 @@ import ./rules/scene { Scene }
 import ./rules/score { Logbook, Score }
 import ./rules/trip { Trip }
 import ./rules/water { Minute }
+import ./sound { Cue }
 
 const playback_minute = 400ms
 
@@ -77,6 +78,7 @@ pub fn go_to(goal: Size) {
   for spot in longer.way_to(goal) {
     longer.hop(spot) catch reason {
       @notice = :refused(longer, spot, reason)
+      sound.play(:refusal)
       return
     }
 
@@ -85,6 +87,7 @@ pub fn go_to(goal: Size) {
   }
 
   for step in steps { change_to(step) }
+  sound.play(Cue.after(@trip))
   if @trip.is_home() { arrive() }
 }
 

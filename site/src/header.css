@@ -23,6 +23,7 @@ button:focus-visible { outline-color: #a9f0f5; }
   h1 :global(svg) { display: none; }
   p { font-size: 0.85rem; }
   nav { grid-area: 1 / 2 / 3; }
+  button { padding-inline: 0.5rem; }
 }
 
 @media (max-height: 500px) {

@@ -2,6 +2,7 @@ import icons { Icon }
 import ./dialogs/help { Help }
 import ./dialogs/maps { Maps }
 import ./game
+import ./sound
 import ./stars { Stars }
 
 pub view Header() {
@@ -18,6 +19,13 @@ pub view Header() {
       <button class="ghost" on.click={@shows_maps = true}><Icon name={icons.map}/>"Maps"</button>
       <button class="ghost" aria-label="How to play" on.click={@shows_help = true}>
         <Icon name={icons.circle_question_mark}/><span class="wide-only">"How to play"</span>
+      </button>
+      <button
+        class="ghost icon"
+        aria-label={if sound.is_on { "Turn sound off" } else { "Turn sound on" }}
+        on.click={sound.toggle()}
+      >
+        <Icon name={if sound.is_on { icons.volume_2 } else { icons.volume_x }}/>
       </button>
     </nav>
   </header>

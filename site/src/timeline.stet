@@ -1,18 +1,12 @@
 // The time slider, over a chart of the rising melt with the route's events on it.
 import icons { Icon }
 import ./game
-import ./rules/trip { Trip }
 
 live trip = game.trip
 live flood = @trip.valley.flood_minute
 
 // How far along the slider a minute is, in percent.
 fn share(minute: Int) -> F64 { (F64(minute * 1000) / F64(@flood)).round() / 10.0 }
-
-fn finds_marker(traced: Trip, minute: Size) -> Bool {
-  spot = traced.route[minute]
-  traced.valley.markers.has(spot) and traced.route.find(spot) == minute
-}
 
 pub view Timeline() {
   <div class="timeline">
@@ -28,7 +22,7 @@ pub view Timeline() {
       <div class="traced" style.width="{share(@trip.minutes())}%"></div>
       <span class="par" style.left="{share(game.puzzle.par())}%">"Par {game.puzzle.par()}"</span>
       for minute, spot in @trip.route key minute {
-        if finds_marker(@trip, minute) {
+        if @trip.finds_marker(minute) {
           <span class="event found" style.left="{share(minute)}%"></span>
         }
         if @trip.valley.spots[spot].gate() is not none {

@@ -38,6 +38,10 @@ pub fn Trip.markers_left(self) -> List<Size> {
 
 pub fn Trip.markers_found(self) -> Int { @valley.markers.size - @markers_left().size }
 
+pub fn Trip.finds_marker(self, minute: Minute) -> Bool {
+  @valley.markers.has(@route[minute]) and not @route[..minute].has(@route[minute])
+}
+
 // Why she can't hop there next, or none if she can.
 pub fn Trip.refusal(self, to: Size) -> Refusal? {
   if @is_home() { return :already_home }
