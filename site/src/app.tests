@@ -1,4 +1,4 @@
-import test_tabs { css, open_tab }
+import test_tabs { BrowserTab, css, open_tab }
 import ./first_ford { countdowns, hop, spot, spots_with, tally, units }
 
 with test_tabs
@@ -59,4 +59,30 @@ test "the page fits a phone either way up, and a long message doesn't move the m
   expect not tab.overflows_horizontally(css("html, header, footer"))
   footer = tab.bounding_box(css("footer"))
   expect footer.y + footer.height <= F64(height) + 0.5
+}
+
+test "the page survives being used at random" {
+  set_time_limit(180s)
+  open_tab("/").run_random_steps(40)
+}
+
+test "a channel is drawn as wide as its water, and the gate's arrow points down the open branch" {
+  tab = open_tab("/")
+
+  // The gate's branches are the seventh and eighth stretches. Nine units are 4 + 8 × 3 wide.
+  tab.type("Time", "6")
+  expect [7, 8].map(nth => water_width(tab, nth)) == ["28.0", "0.0"]
+  expect points_up(tab, ".wheel") and not points_up(tab, ".door")
+
+  hop(tab, [7, 5, 12])
+  expect [7, 8].map(nth => water_width(tab, nth)) == ["0.0", "28.0"]
+  expect points_up(tab, ".door") and not points_up(tab, ".wheel")
+}
+
+fn water_width(tab: BrowserTab, nth: Int) -> Text {
+  tab.attribute(css(".water path:nth-child({nth})"), "stroke-width") else panic("it has no width")
+}
+
+fn points_up(tab: BrowserTab, part: Str) -> Bool {
+  (tab.attribute(spot(11, part), "style") else panic("it isn't turned")).contains("-")
 }

@@ -74,3 +74,7 @@ test "a logbook that can't be read doesn't stop the game" {
   finish(tab, quickest)
   expect tab.count(css("#map-title .earned")) == 3
 }
+
+test "the page builds the largest survey just as the atlas's tests do" {
+  expect open_tab("/?map=last-light").texts(css(".par, .deadline")) == ["Par 42", "Melt at 51"]
+}

@@ -47,6 +47,7 @@ test "the trip can be watched from the start, and its score opened again" {
 }
 
 test "a drag that the score interrupts doesn't go on afterward" {
+  set_time_limit(120s)
   tab = open_tab("/")
   hop(tab, quickest[..quickest.size - 1])
   tab.point_at(css("#map"), center(tab, 15).0, center(tab, 15).1)

@@ -117,3 +117,11 @@ test "the tent stands by the camp, and a press on it takes her there" {
   tab.click(css("#tent"))
   expect tally(tab) == ["4", "1/2"] and tab.count(css(".carried")) == 1
 }
+
+test "a stone that shows 1 can still be hopped to, and one that shows 0 can't" {
+  tab = open_tab("/")
+  hop(tab, [7])
+  expect tab.texts(spot(8, ".countdown")) == ["1"] and spots_with(tab, ".ring").has(8)
+  hop(tab, [1, 0, 1])
+  expect tab.texts(spot(2, ".countdown")) == ["0"] and spots_with(tab, ".ring") == []
+}
