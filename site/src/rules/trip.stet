@@ -91,3 +91,12 @@ pub proof fn boots_stay_dry(trip: Trip, minute: Minute) {
     flow[channel.from].on(channel.side) < height
   }
 }
+
+// Nor is she ever told that a spot is under water when it isn't.
+pub proof fn no_false_alarms(trip: Trip, to: Size) {
+  require trip.refusal(to) == :under_water and trip.route.size < trip.valley.flood_minute
+
+  spec flow = trip.valley.stream.flow(trip.route.size, trip.flips())
+  claim trip.valley.spots[to].footing is :stone(channel, height)
+    and flow[channel.from].on(channel.side) >= height
+}

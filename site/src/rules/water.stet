@@ -96,7 +96,9 @@ pub fn Stream.flow(self, minute: Minute, flips: [Size]) -> List<Split> {
   // A gate lets nothing down its shut side, and each flip changes which side that is.
   claim every at, junction in @junctions {
     if junction.outlet is :gate(_, _, first_open) {
-      result[at].on(if is_flipped(at, flips) { first_open } else { first_open.other() }) == 0
+      every side: Side {
+        if (side == first_open) == is_flipped(at, flips) { result[at].on(side) == 0 }
+      }
     }
   }
 
