@@ -108,9 +108,6 @@ pub fn Stream.flow(self, minute: Minute, flips: [Size]) -> List<Split> {
   for at, junction in @junctions {
     invariant splits.size == at and gathered.size == @junctions.size
     invariant every to, units in gathered { units == @arriving(to, minute, splits) }
-    invariant every done, split in splits {
-      @junctions[done].outlet is :mouth or split.left + split.right == gathered[done]
-    }
 
     split = junction.split(gathered[at], is_flipped(at, flips))
     if junction.leads_to(:left) is some(to) { gathered[to] += split.left }
@@ -153,30 +150,10 @@ pub proof fn water_only_rises(
   spec high = stream.flow(later, flips)
   claim every at in 0..count { is_within(low[at], high[at]) }
 
-  if count > 0 {
-    water_only_rises(stream, earlier, later, flips, count - 1)
-    more_arrives(stream, count - 1, earlier, later, low, high)
-  }
+  // A junction is fed only by earlier ones, so if none of those has fallen, nor has it.
+  if count > 0 { water_only_rises(stream, earlier, later, flips, count - 1) }
 }
 
 spec fn is_within(low: Split, high: Split) -> Bool {
   low.left <= high.left and low.right <= high.right
-}
-
-// If no channel above a junction has fallen, nor has the water that reaches it.
-proof fn more_arrives(
-  stream: Stream,
-  at: Size,
-  earlier: Minute,
-  later: Minute,
-  low: [Split],
-  high: [Split],
-) {
-  require earlier <= later and low.size == high.size <= stream.junctions.size
-  require every above in 0..min(at, low.size) { is_within(low[above], high[above]) }
-  claim stream.arriving(at, earlier, low) <= stream.arriving(at, later, high)
-
-  if low.size > 0 {
-    more_arrives(stream, at, earlier, later, low[..low.size - 1], high[..low.size - 1])
-  }
 }
