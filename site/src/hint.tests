@@ -34,3 +34,11 @@ test "following every hint gets her home at par" {
   wait(1s)
   expect tab.is_visible("Home in 18 minutes")
 }
+
+test "a hint is for the minute that the slider shows" {
+  tab = open_tab("/")
+  hop(tab, [7, 5])
+  tab.type("Time", "1")
+  tab.click("Hint")
+  expect tally(tab) == ["1", "0/2"] and spots_with(tab, ".hinted") == [7]
+}

@@ -58,3 +58,9 @@ test "a drag that the score interrupts doesn't go on afterward" {
   tab.point_at(css("#map"), center(tab, 16).0, center(tab, 16).1)
   expect tally(tab) == ["0", "0/2"]
 }
+
+test "a press just beyond the camp stops her there, if that finishes the trip" {
+  tab = open_tab("/")
+  finish(tab, quickest[..quickest.size - 1] + [16])
+  expect tab.is_visible("Home in 12 minutes")
+}

@@ -124,4 +124,17 @@ test "a stone that shows 1 can still be hopped to, and one that shows 0 can't" {
   expect tab.texts(spot(8, ".countdown")) == ["1"] and spots_with(tab, ".ring").has(8)
   hop(tab, [1, 0, 1])
   expect tab.texts(spot(2, ".countdown")) == ["0"] and spots_with(tab, ".ring") == []
+  hop(tab, [2])
+  expect message(tab)
+    .ends_with("minute 9. It takes 8 units to cover it, and its channel carries 8.")
+}
+
+test "neither a right click nor a stray second finger moves her" {
+  tab = open_tab("/")
+  tab.right_click(spot(21))
+  tab.finger_down(css("#map"), center(tab, 15).0, center(tab, 15).1)
+  (x, y) = center(tab, 16)
+  tab.finger_down(css("#map"), x - 70.0, y + 50.0, finger: 2)
+  tab.finger_move(css("#map"), x, y, finger: 2)
+  expect tally(tab) == ["0", "0/2"]
 }
