@@ -17,6 +17,8 @@ pub type Trip { pub readonly valley: Valley, pub readonly route: List<Size> }
   }
 
 pub fn Trip.new(take valley: Valley) -> Trip {
+  claim identical(result.valley, old valley) and result.route == [(old valley).camp]
+
   camp = valley.camp
   Trip { valley, route: [camp] }
 }
@@ -77,6 +79,7 @@ pub fn Trip.hop(edit self, to: Size) {
 // The trip as it stood at that minute. After its last hop, that's the whole of it.
 pub fn Trip.until(self, minute: Minute) -> Trip {
   claim result.route == @route[..min(minute + 1, @route.size)]
+  claim identical(result.valley, @valley)
 
   Trip { valley: @valley, route: @route[..min(minute, @minutes()) + 1] }
 }

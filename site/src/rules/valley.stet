@@ -36,7 +36,14 @@ pub data Valley {
 
 // The gates that a route flips, once for each time that it lands on one.
 pub fn Valley.flips(self, route: [Size]) -> List<Size> {
+  claim every gate: Size { result.count(flip => flip == gate) == @landings(gate, route) }
+
   route.filter_map(spot => @spots[spot].gate())
+}
+
+// How many times a route lands on the gate at this junction.
+pub spec fn Valley.landings(self, gate: Size, route: [Size]) -> Int {
+  route.count(spot => spot < @spots.size and @spots[spot].footing == :gate(gate))
 }
 
 pub fn Valley.is_dry(self, spot: Size, minute: Minute, flips: [Size]) -> Bool {
