@@ -1,4 +1,5 @@
 // The surveyor's route. Only this file can change one, so every Trip on the page is a lawful one.
+import ./routes { can_hop, ends_at_home, is_lawful }
 import ./valley { Valley }
 import ./water { Minute, is_flipped }
 
@@ -15,6 +16,8 @@ pub type Trip { pub readonly valley: Valley, pub readonly route: List<Size> }
   claim every minute in 1..@route.size {
     @valley.is_dry(@route[minute], minute, @valley.flips(@route[..minute]))
   }
+  // So a claim about every lawful route covers every Trip.
+  claim is_lawful(@valley, @route)
 
 pub fn Trip.new(take valley: Valley) -> Trip {
   claim identical(result.valley, old valley) and result.route == [(old valley).camp]
@@ -46,6 +49,8 @@ pub fn Trip.finds_marker(self, minute: Minute) -> Bool {
 
 // Why she can't hop there next, or none if she can.
 pub fn Trip.refusal(self, to: Size) -> Refusal? {
+  claim (result is none) == (not ends_at_home(@valley, @route) and can_hop(@valley, @route, to))
+
   if @is_home() { return :already_home }
   if not @neighbors().has(to) { return :out_of_reach }
   if not @valley.is_dry(to, @minutes() + 1, @flips()) { return :under_water }

@@ -37,16 +37,30 @@ pub data Valley {
 // The gates that a route flips, once for each time that it lands on one.
 pub fn Valley.flips(self, route: [Size]) -> List<Size> {
   claim every gate: Size { result.count(flip => flip == gate) == @landings(gate, route) }
+  claim @stream.setting(result) == @setting(route)
 
   route.filter_map(spot => @spots[spot].gate())
 }
 
 // How many times a route lands on the gate at this junction.
-pub spec fn Valley.landings(self, gate: Size, route: [Size]) -> Int {
-  route.count(spot => spot < @spots.size and @spots[spot].footing == :gate(gate))
+pub spec fn Valley.landings(self, gate: Int, route: [Size]) -> Int {
+  route.count(spot => spot < @spots.size and @spots[spot].footing is :gate(at) and at == gate)
+}
+
+// Whether a route leaves the gate at each junction flipped.
+pub spec fn Valley.setting(self, route: [Size]) -> [Bool] {
+  range_list(0, @stream.junctions.size).map(at => @landings(at, route) % 2 == 1)
+}
+
+// What `is_dry` works out.
+pub spec fn Valley.stands_clear(self, spot: Size, minute: Int, setting: [Bool]) -> Bool {
+  spot < @spots.size and minute < @flood_minute
+    and (@spots[spot].footing is not :stone(channel, height) or @stream.carried(channel.from, channel.side, minute, setting) < height)
 }
 
 pub fn Valley.is_dry(self, spot: Size, minute: Minute, flips: [Size]) -> Bool {
+  claim result == @stands_clear(spot, minute, @stream.setting(flips))
+
   minute < @flood_minute and @spots[spot].is_above(@stream.flow(minute, flips))
 }
 

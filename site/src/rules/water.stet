@@ -102,12 +102,19 @@ pub fn Stream.flow(self, minute: Minute, flips: [Size]) -> List<Split> {
     }
   }
 
+  // Other claims speak of the water by `carried`, which can't overflow.
+  spec setting = @setting(flips)
+  claim every at in 0..@junctions.size {
+    every side: Side { result[at].on(side) == @carried(at, side, minute, setting) }
+  }
+
   var gathered =
     List<Units>.filled_by(@junctions.size, at => if at == 0 { @melt(minute) } else { 0 })
   var splits = List<Split>()
   for at, junction in @junctions {
     invariant splits.size == at and gathered.size == @junctions.size
     invariant every to, units in gathered { units == @arriving(to, minute, splits) }
+    invariant every to, units in gathered { units == @gathered(to, at, minute, setting) }
 
     split = junction.split(gathered[at], is_flipped(at, flips))
     if junction.leads_to(:left) is some(to) { gathered[to] += split.left }
@@ -156,4 +163,57 @@ pub proof fn water_only_rises(
 
 spec fn is_within(low: Split, high: Split) -> Bool {
   low.left <= high.left and low.right <= high.right
+}
+
+// Whether the gate at each junction stands flipped.
+pub spec fn Stream.setting(self, flips: [Size]) -> [Bool] {
+  range_list(0, @junctions.size).map(at => flips.count(flip => flip == at) % 2 == 1)
+}
+
+// The units in a channel at that minute, with the gates set that way.
+pub spec fn Stream.carried(self, from: Size, side: Side, minute: Int, setting: [Bool]) -> Int {
+  require from < @junctions.size
+
+  share(@junctions[from], side, @gathered(from, from, minute, setting), setting.get(from) == true)
+}
+
+// What a junction gets from the glacier, and from the first `count` junctions.
+spec fn Stream.gathered(self, to: Size, count: Size, minute: Int, setting: [Bool]) -> Int {
+  require count <= @junctions.size
+  decreases count
+
+  if count == 0 { return if to == 0 { @first_melt + minute } else { 0 } }
+  from = count - 1
+  (junction, is_turned) = (@junctions[from], setting.get(from) == true)
+  units = @gathered(from, from, minute, setting)
+  @gathered(to, from, minute, setting)
+    + (if junction.leads_to(:left) == to { share(junction, :left, units, is_turned) } else { 0 })
+    + (if junction.leads_to(:right) == to { share(junction, :right, units, is_turned) } else { 0 })
+}
+
+spec fn share(junction: Junction, side: Side, units: Int, is_turned: Bool) -> Int {
+  match junction.outlet {
+    :bend(only, _) => if side == only { units } else { 0 }
+    :fork(_, _) => if side == :left { (units + 1) / 2 } else { units / 2 }
+    :gate(_, _, first_open) => if (side == first_open) != is_turned { units } else { 0 }
+    :mouth => 0
+  }
+}
+
+pub proof fn carried_only_rises(stream: Stream, from: Size, side: Side, earlier: Int, later: Int, setting: [Bool]) {
+  require earlier <= later and from < stream.junctions.size
+  claim stream.carried(from, side, earlier, setting) <= stream.carried(from, side, later, setting)
+
+  gathered_only_rises(stream, from, from, earlier, later, setting)
+}
+
+proof fn gathered_only_rises(stream: Stream, to: Size, count: Size, earlier: Int, later: Int, setting: [Bool]) {
+  require earlier <= later and count <= stream.junctions.size
+  decreases count
+  claim stream.gathered(to, count, earlier, setting) <= stream.gathered(to, count, later, setting)
+
+  if count > 0 {
+    gathered_only_rises(stream, to, count - 1, earlier, later, setting)
+    gathered_only_rises(stream, count - 1, count - 1, earlier, later, setting)
+  }
 }
