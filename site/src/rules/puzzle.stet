@@ -1,3 +1,4 @@
+import ./routes { works }
 import ./solver
 import ./trip { Trip }
 import ./valley { Valley }
@@ -6,12 +7,23 @@ import ./valley { Valley }
 // Puzzle without a trip that works.
 pub type Puzzle { pub readonly best: Trip }
   claim @best.is_home()
+  claim every route: List<Size> {
+    if works(@best.valley, route) { route.size >= @best.route.size }
+  }
 
 // Returns none if no trip works. The solver only proposes hops, and the rules judge each one.
 pub fn Puzzle.solve(take valley: Valley) -> Puzzle? {
+  claim if result is some(solved) { identical(solved.best.valley, old valley) }
+  claim every route: List<Size> {
+    if works(old valley, route) { result is not none }
+  }
+
   var best = Trip(valley)
   hops = try solver.quickest_finish(best)
-  for spot in hops {
+  spec whole = best.route + hops
+  for done, spot in hops {
+    invariant identical(best.valley, old valley) and best.route == whole[..done + 1]
+
     best.hop(spot) catch _ { return none }
   }
 
@@ -25,4 +37,11 @@ pub fn Puzzle.start(self) -> Trip {
   claim identical(result.valley, @best.valley) and result.route == @best.route[..1]
 
   Trip(@best.valley)
+}
+
+// What the score says at par: no trip across this stream is quicker.
+pub proof fn no_trip_beats_par(puzzle: Puzzle, trip: Trip) {
+  require identical(trip.valley, puzzle.best.valley) and trip.is_home()
+  claim trip.route.size - 1 >= puzzle.par()
+  claim puzzle.best.route.size - 1 == puzzle.par()
 }

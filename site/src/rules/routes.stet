@@ -19,25 +19,21 @@ pub spec fn ends_at_home(valley: Valley, route: [Size]) -> Bool {
   route.last() == valley.camp and every marker in valley.markers { route.has(marker) }
 }
 
-// Whether a route begins with `start`, and gets her home dry with every marker.
+// Whether a route gets her home dry, with every marker.
+pub spec fn works(valley: Valley, route: [Size]) -> Bool {
+  is_lawful(valley, route) and ends_at_home(valley, route)
+}
+
 pub spec fn finishes(valley: Valley, start: [Size], route: [Size]) -> Bool {
-  start.is_prefix_of(route) and is_lawful(valley, route) and ends_at_home(valley, route)
+  start.is_prefix_of(route) and works(valley, route)
 }
 
-// Whether two routes leave her on the same spot, with the same gates flipped and markers found.
-pub spec fn are_alike(valley: Valley, one: [Size], other: [Size]) -> Bool {
-  one.last() == other.last()
-    and valley.setting(one) == valley.setting(other)
-    and every marker in valley.markers { one.has(marker) == other.has(marker) }
-}
+// She loses nothing by getting somewhere early, since what's dry later is dry then too.
+pub proof fn early_is_no_worse(valley: Valley, spot: Size, early: Int, late: Int, setting: [Bool]) {
+  require early <= late and valley.stands_clear(spot, late, setting)
+  claim valley.stands_clear(spot, early, setting)
 
-// She loses nothing by getting somewhere early, since any hop that's open later is open then too.
-pub proof fn early_is_no_worse(valley: Valley, early: [Size], late: [Size], to: Size) {
-  require are_alike(valley, early, late) and early.size <= late.size and can_hop(valley, late, to)
-  claim can_hop(valley, early, to)
-  claim are_alike(valley, early + [to], late + [to])
-
-  if valley.spots[to].footing is :stone(channel, _) {
-    water.carried_only_rises(valley.stream, channel.from, channel.side, early.size, late.size, valley.setting(late))
+  if valley.spots[spot].footing is :stone(channel, _) {
+    water.carried_only_rises(valley.stream, channel.from, channel.side, early, late, setting)
   }
 }

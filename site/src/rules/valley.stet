@@ -54,8 +54,10 @@ pub spec fn Valley.setting(self, route: [Size]) -> [Bool] {
 
 // What `is_dry` works out.
 pub spec fn Valley.stands_clear(self, spot: Size, minute: Int, setting: [Bool]) -> Bool {
-  spot < @spots.size and minute < @flood_minute
-    and (@spots[spot].footing is not :stone(channel, height) or @stream.carried(channel.from, channel.side, minute, setting) < height)
+  spot < @spots.size
+    and minute < @flood_minute
+    and (@spots[spot].footing is not :stone(channel, height)
+      or @stream.carried(channel.from, channel.side, minute, setting) < height)
 }
 
 pub fn Valley.is_dry(self, spot: Size, minute: Minute, flips: [Size]) -> Bool {

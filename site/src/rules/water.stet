@@ -182,7 +182,10 @@ spec fn Stream.gathered(self, to: Size, count: Size, minute: Int, setting: [Bool
   require count <= @junctions.size
   decreases count
 
-  if count == 0 { return if to == 0 { @first_melt + minute } else { 0 } }
+  if count == 0 {
+    return if to == 0 { @first_melt + minute } else { 0 }
+  }
+
   from = count - 1
   (junction, is_turned) = (@junctions[from], setting.get(from) == true)
   units = @gathered(from, from, minute, setting)
@@ -200,14 +203,28 @@ spec fn share(junction: Junction, side: Side, units: Int, is_turned: Bool) -> In
   }
 }
 
-pub proof fn carried_only_rises(stream: Stream, from: Size, side: Side, earlier: Int, later: Int, setting: [Bool]) {
+pub proof fn carried_only_rises(
+  stream: Stream,
+  from: Size,
+  side: Side,
+  earlier: Int,
+  later: Int,
+  setting: [Bool],
+) {
   require earlier <= later and from < stream.junctions.size
   claim stream.carried(from, side, earlier, setting) <= stream.carried(from, side, later, setting)
 
   gathered_only_rises(stream, from, from, earlier, later, setting)
 }
 
-proof fn gathered_only_rises(stream: Stream, to: Size, count: Size, earlier: Int, later: Int, setting: [Bool]) {
+proof fn gathered_only_rises(
+  stream: Stream,
+  to: Size,
+  count: Size,
+  earlier: Int,
+  later: Int,
+  setting: [Bool],
+) {
   require earlier <= later and count <= stream.junctions.size
   decreases count
   claim stream.gathered(to, count, earlier, setting) <= stream.gathered(to, count, later, setting)
