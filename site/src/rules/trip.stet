@@ -16,7 +16,9 @@ pub type Trip { pub readonly valley: Valley, pub readonly route: List<Size> }
   claim every minute in 1..@route.size {
     @valley.is_dry(@route[minute], minute, @valley.flips(@route[..minute]))
   }
-  // So a claim about every lawful route covers every Trip.
+  // A trip is over as soon as she's home.
+  claim every size in 1..@route.size { not ends_at_home(@valley, @route[..size]) }
+  // What's proved of every lawful route is true of every Trip.
   claim is_lawful(@valley, @route)
 
 pub fn Trip.new(take valley: Valley) -> Trip {
