@@ -32,7 +32,7 @@ pub view Controls() {
       } else {
         <button on.click={game.ask_for_hint()}><Icon name={icons.lightbulb}/>"Hint"</button>
       }
-      <button disabled={not game.history.can_undo()} on.click={game.take_back()}>
+      <button disabled={not game.can_undo} on.click={game.take_back()}>
         <Icon name={icons.undo_2}/>"Undo"
       </button>
       <button disabled={game.trip.minutes() == 0} on.click={game.start_over()}>

@@ -1,14 +1,13 @@
 // The game in progress, and everything that the player can do to it.
 import router
 import storage
-import extra/undo
 import widgets/toasts
 import ./maps/atlas { MapId, Survey }
 import ./narration { Notice }
+import ./outing { Outing }
 import ./rules/hint { Hint }
 import ./rules/scene { Scene }
 import ./rules/score { Logbook, Score }
-import ./rules/trip { Trip }
 import ./rules/water { Minute }
 import ./sound { Cue }
 
@@ -18,19 +17,20 @@ live logbook = storage.slot("logbook", Logbook {})
 
 live linked_slug = router.query("map")
 
-pub var map = linked_map()
-pub var puzzle = @map.build()
-pub var trip = @puzzle.start()
+var outing = Outing(linked_map())
 pub var notice: Notice? = none
-pub var history = undo.History<Trip>.new()
 pub var shows_result = false
 
 // Where the time slider is. It can be before the route's end, or after it.
 pub var minute: Minute = 0
 
+pub live map = @outing.map
+pub live puzzle = @outing.puzzle
+pub live trip = @outing.trip
+pub live can_undo = @outing.can_undo()
 pub live valley = @puzzle.best.valley
 pub live scene = Scene(@trip, @minute)
-pub live score = Score { minutes: @trip.minutes(), par: @puzzle.par() }
+pub live score = @outing.score()
 
 pub live hinted_spot = if @notice is some(:hint(advice) | :last_chance(advice)) {
   some(advice.spot)
@@ -58,10 +58,7 @@ task follow_address {
 }
 
 fn open(id: MapId) {
-  @map = id
-  @puzzle = id.build()
-  @trip = @puzzle.start()
-  @history.clear()
+  @outing = Outing(id)
   show_latest()
 }
 
@@ -70,23 +67,15 @@ pub fn best_score(id: MapId) -> Score? { @logbook.value.best.get(id.slug()) }
 
 // Hops to a spot that's one or two hops away. If either hop is refused, she takes neither.
 pub fn go_to(goal: Size) {
-  var longer = @scene.trip
-  look_at(longer.minutes())
-  if goal == longer.here() { return }
-
-  var steps = List<Trip>()
-  for spot in longer.way_to(goal) {
-    longer.hop(spot) catch reason {
-      @notice = :refused(longer, spot, reason)
-      sound.play(:refusal)
-      return
-    }
-
-    steps.push(longer)
-    if longer.is_home() { break }
+  look_at(@scene.trip.minutes())
+  if goal == @scene.trip.here() { return }
+  @outing.go_to(goal, @minute) catch refused {
+    @notice = :refused(refused.trip, refused.spot, refused.reason)
+    sound.play(:refusal)
+    return
   }
 
-  for step in steps { change_to(step) }
+  show_latest()
   sound.play(Cue.after(@trip))
   if @trip.is_home() { arrive() }
 }
@@ -104,20 +93,16 @@ action arrive() {
 
 pub fn show_result(is_wanted: Bool) { @shows_result = is_wanted and @trip.is_home() }
 
-fn change_to(changed: Trip) {
-  @history.record(@trip)
-  @trip = changed
-  show_latest()
-}
-
 fn show_latest() { look_at(@trip.minutes()) }
 
 pub fn start_over() {
-  if @trip.minutes() > 0 { change_to(@trip.until(0)) }
+  if @trip.minutes() == 0 { return }
+  @outing.start_over()
+  show_latest()
 }
 
 pub fn take_back() {
-  if @history.undo(edit @trip) { show_latest() }
+  if @outing.take_back() { show_latest() }
 }
 
 pub fn look_at(wanted: Int) {

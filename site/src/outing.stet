@@ -1,0 +1,76 @@
+// A map that's open, and the trip that's being traced across it.
+import extra/undo
+import ./maps/atlas { MapId }
+import ./rules/puzzle { Puzzle }
+import ./rules/score { Score }
+import ./rules/trip { Refusal, Trip }
+import ./rules/water { Minute }
+
+pub type Outing {
+  pub readonly map: MapId,
+  pub readonly puzzle: Puzzle,
+  pub readonly trip: Trip,
+  history: undo.History<List<Size>> = undo.History<List<Size>>.new(),
+}
+  // The trip is on the map that's open.
+  claim identical(@puzzle, @map.build())
+  claim identical(@trip.valley, @puzzle.best.valley)
+
+// A hop that wasn't allowed, and the trip that led up to it.
+pub data Refused { trip: Trip, spot: Size, reason: Refusal }
+
+pub fn Outing.new(map: MapId) -> Outing {
+  claim result.map == map and result.trip.route.size == 1 and not result.can_undo()
+
+  built = map.build()
+  Outing { map, trip: built.start(), puzzle: built }
+}
+
+pub fn Outing.can_undo(self) -> Bool { @history.can_undo() }
+pub fn Outing.score(self) -> Score { Score { minutes: @trip.minutes(), par: @puzzle.par() } }
+
+// Hops on from that minute of the trip, to a spot that's one or two hops away.
+pub fn Outing.go_to(edit self, goal: Size, from: Minute) fails Refused {
+  claim @map == old @map
+
+  // If either hop is refused, she takes neither.
+  claim if fails { identical(self, old self) }
+  claim if succeeds {
+    (old @trip.route)[..min(from + 1, old @trip.route.size)].is_prefix_of(@trip.route)
+      and (@trip.here() == goal or @trip.is_home())
+  }
+
+  var longer = @trip.until(from), routes: List<List<Size>> = [@trip.route]
+  for spot in longer.way_to(goal) {
+    longer.hop(spot) catch reason { fail Refused { trip: longer, spot, reason } }
+    routes.push(longer.route)
+    if longer.is_home() { break }
+  }
+
+  for route in routes[..routes.size - 1] { @history.record(route) }
+  @trip = longer
+}
+
+pub fn Outing.start_over(edit self) {
+  claim @map == old @map and @trip.route.size == 1
+
+  @history.record(@trip.route)
+  @trip = @puzzle.start()
+}
+
+// Returns false if there's nothing to undo.
+pub fn Outing.take_back(edit self) -> Bool {
+  claim @map == old @map
+
+  var route = copy @trip.route
+  if not @history.undo(edit route) { return false }
+
+  // Only routes are kept, so Undo can't bring back another map.
+  var earlier = @puzzle.start()
+  for spot in route[1..] {
+    earlier.hop(spot) catch _ { panic("a route that she has taken is refused") }
+  }
+
+  @trip = earlier
+  true
+}
