@@ -5,7 +5,12 @@ import ./dialogs/result { Result }
 import ./game
 import ./header { Header }
 import ./keys
+import ./outing { Outing }
 import ./picture/board { Board }
+import ./rules/score { Logbook }
+
+// Nothing on the page records a score but an outing, which only enters a finished trip.
+claim never uses Logbook.record except [Outing.enter_in]
 
 const config = site.Config { base: "./" }
 

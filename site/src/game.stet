@@ -13,7 +13,7 @@ import ./sound { Cue }
 
 const playback_minute = 400ms
 
-live logbook = storage.slot("logbook", Logbook {})
+live logbook = storage.slot("logbook", Logbook())
 
 live linked_slug = router.query("map")
 
@@ -83,8 +83,8 @@ pub fn go_to(goal: Size) {
 action arrive() {
   restart if running
 
-  (slug, earned) = (@map.slug(), @score)
-  @logbook.change(it => it.record(slug, earned))
+  finished = @outing
+  @logbook.change(it => finished.enter_in(edit it))
 
   // Her last hop plays out first, and the player may undo it meanwhile.
   await sleep(600ms)

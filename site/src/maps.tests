@@ -78,3 +78,22 @@ test "a logbook that can't be read doesn't stop the game" {
 test "the page builds the largest survey just as the atlas's tests do" {
   expect open_tab("/?map=last-light").texts(css(".par, .deadline")) == ["Par 42", "Melt at 51"]
 }
+
+test "a best time is saved for its own map alone, and only for a finish" {
+  tab = open_blank_tab()
+  earlier = `"2027-01-08":{"minutes":30,"par":28}`
+  tab.store(:local, "logbook", `{"best":{` + earlier + `}}`)
+  tab.visit("/?map=milkwater")
+  choose(tab, "First Ford")
+  finish(tab, [21, 15])
+  expect tab.stored(:local, "logbook") == `{"best":{` + earlier + `}}`
+
+  // She gets home, and the map changes before her score has had time to show.
+  hop(tab, quickest)
+  tab.back()
+  wait(1s)
+  expect title(tab) == "4. Milkwater" and tab.count(role(:dialog)) == 0
+  expect tab.count(css("#map-title .earned")) == 0
+  expect tab.stored(:local, "logbook")
+    == `{"best":{` + earlier + `,"first-ford":{"minutes":14,"par":12}}}`
+}

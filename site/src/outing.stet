@@ -2,7 +2,8 @@
 import extra/undo
 import ./maps/atlas { MapId }
 import ./rules/puzzle { Puzzle }
-import ./rules/score { Score }
+import ./rules/routes { works }
+import ./rules/score { Logbook, Score }
 import ./rules/trip { Refusal, Trip }
 import ./rules/water { Minute }
 
@@ -73,4 +74,26 @@ pub fn Outing.take_back(edit self) -> Bool {
 
   @trip = earlier
   true
+}
+
+// Records the trip's score, if she's home.
+pub fn Outing.enter_in(self, edit logbook: Logbook) {
+  spec valley = @map.build().best.valley
+  spec minutes = @trip.route.size - 1
+
+  // Any score that changes is this map's, and becomes that of a finished trip across it.
+  claim every name: Text {
+    if logbook.best.get(name) != (old logbook).best.get(name) {
+      name == @map.slug() and works(valley, @trip.route)
+        and logbook.best.get(name) is some(saved) and saved.minutes == minutes
+        and saved.par == @map.build().best.route.size - 1 and saved.par <= minutes
+    }
+  }
+
+  // A finish always counts.
+  claim if works(valley, @trip.route) {
+    logbook.best.get(@map.slug()) is some(saved) and saved.minutes <= minutes
+  }
+
+  if @trip.is_home() { logbook.record(@map.slug(), @score()) }
 }

@@ -69,3 +69,8 @@ pub fn MapId.next(self) -> MapId? {
   :survey(survey) = self else return none
   :survey(try Survey.all.get(Int(survey) + 1))
 }
+
+// So no two maps share an address, or a best time.
+pub proof fn a_link_leads_back(id: MapId) {
+  claim MapId.from_slug(id.slug()) == id
+}
