@@ -84,9 +84,12 @@ pub fn Outing.enter_in(self, edit logbook: Logbook) {
   // Any score that changes is this map's, and becomes that of a finished trip across it.
   claim every name: Text {
     if logbook.best.get(name) != (old logbook).best.get(name) {
-      name == @map.slug() and works(valley, @trip.route)
-        and logbook.best.get(name) is some(saved) and saved.minutes == minutes
-        and saved.par == @map.build().best.route.size - 1 and saved.par <= minutes
+      name == @map.slug()
+        and works(valley, @trip.route)
+        and logbook.best.get(name) is some(saved)
+        and saved.minutes == minutes
+        and saved.par == @map.build().best.route.size - 1
+        and saved.par <= minutes
     }
   }
 

@@ -71,6 +71,4 @@ pub fn MapId.next(self) -> MapId? {
 }
 
 // So no two maps share an address, or a best time.
-pub proof fn a_link_leads_back(id: MapId) {
-  claim MapId.from_slug(id.slug()) == id
-}
+pub proof fn a_link_leads_back(id: MapId) { claim MapId.from_slug(id.slug()) == id }

@@ -1,6 +1,8 @@
 import codec
+import random
 import sha256
 import ../rules/valley { Valley }
+import ./plan { Plan }
 
 // A digest of all that makes one map differ from another. It's spelled out here, so that renaming a
 // field doesn't change it.
@@ -92,6 +94,28 @@ test "each survey has its gates and markers, and can't be done without flipping 
   expect valley.markers.size == survey.markers
   expect valley.spots.count(spot => spot.gate() is not none) == survey.gates
   expect builder.needs_gates(valley)
+}
+
+test "any date or number gives a map with four markers to fetch" (date: time.Date, number: u32) {
+  set_time_limit(120s)
+  for id in [MapId.daily(date), :uncharted(number)] {
+    built = id.build()
+    markers = built.best.valley.markers
+    expect Set.of(markers).size == 4 and not markers.has(built.best.valley.camp)
+    expect built.best.valley.spots.count(spot => spot.gate() is not none) == 4
+  }
+}
+
+// Laying out is the part of a build that could still panic, and it's cheap enough to try widely.
+test "every day for ten years has a stream that can be laid out and walked round" {
+  set_time_limit(120s)
+  first = (time.Date.of(2027, 1, 1) else panic("that's a date")).day_number()
+  for day in first..first + 3653 {
+    var rng = random.new(-day)
+    junctions = braid.lay_junctions(open_country.reach, open_country.gates, edit rng)
+    spots = braid.lay_spots(open_country.reach, junctions)
+    expect Plan(spots, open_country.markers, edit rng).markers.size == 4
+  }
 }
 
 test "uncharted maps need their gates too" {

@@ -4,7 +4,7 @@ type Length = Int where 2 <= it <= 8
 type Width = Int where 2 <= it <= 5
 
 test "all that leaves the glacier reaches the foot of the valley" (
-  seed: u32,
+  seed: Int,
   length: Length,
   width: Width,
   minute: u8,
@@ -21,7 +21,7 @@ test "all that leaves the glacier reaches the foot of the valley" (
 }
 
 test "each stone lies in its own channel, and each hop is short and goes both ways" (
-  seed: u32,
+  seed: Int,
   length: Length,
   width: Width,
 ) {

@@ -1,6 +1,7 @@
 // Builds a map around a trip: the trip comes first, and then its stones are raised to keep it dry.
 import random { Rng }
 import ../rules/puzzle { Puzzle }
+import ../rules/routes { ends_at_home, is_joined, works }
 import ../rules/trip { Trip }
 import ../rules/valley { Spot, Valley }
 import ../rules/water { Split, Stream }
@@ -34,16 +35,26 @@ pub fn build(recipe: Recipe, seed: Int) -> Puzzle {
 // leaves little time to spare.
 fn solved_draft(recipe: Recipe, edit rng: Rng) -> Puzzle {
   (bare, route) = lay_out(recipe, edit rng)
-  loose = solve(build_around(bare, route, edit rng))
-  solve(build_around(bare, loose.best.route, edit rng))
+  loose = Puzzle.solve(build_around(bare, route, edit rng)) else no_trip_works()
+  Puzzle.solve(build_around(bare, loose.best.route, edit rng)) else no_trip_works()
 }
 
-fn solve(take built: Valley) -> Puzzle {
-  Puzzle.solve(built) else panic("the trip that a map was built around doesn't work")
+fn no_trip_works() -> never {
+  // Every map is built around a trip that works, so it's proved that this is never called.
+  proved require false
+
+  panic("the trip that a map was built around doesn't work")
+}
+
+// Whether a route would get her home with every marker, if it weren't for the water.
+spec fn is_round(bare: Valley, route: [Size]) -> Bool {
+  route.first() == bare.camp and is_joined(bare.spots, route) and ends_at_home(bare, route)
 }
 
 // Returns a valley whose stones have no height yet, and a route to build it around.
 fn lay_out(recipe: Recipe, edit rng: Rng) -> (Valley, List<Size>) {
+  claim is_round(result.0, result.1)
+
   junctions = braid.lay_junctions(recipe.reach, recipe.gates, edit rng)
 
   // allow(slow-guard): it's checked once for each draft.
@@ -56,25 +67,72 @@ fn lay_out(recipe: Recipe, edit rng: Rng) -> (Valley, List<Size>) {
 }
 
 fn build_around(bare: Valley, route: [Size], edit rng: Rng) -> Valley {
+  proved require is_round(bare, route)
+  claim works(result, route)
+  claim result.camp == bare.camp
+    and result.markers == bare.markers
+    and are_raised(bare.spots, result.spots)
+
   var spots = bare.spots
 
   // Every stone gets a height that would do at some time, so that the route's don't stand out.
   for edit spot in spots {
+    invariant are_raised(bare.spots, spots)
+
     flips = bare.flips(route[..rng.below(route.size)])
     raise(edit spot, bare.stream.flow(rng.below(route.size), flips))
   }
 
   for minute, spot in route {
+    invariant are_raised(bare.spots, spots)
+    invariant every earlier in 0..minute {
+      route[earlier] < spots.size
+        and spots[route[earlier]].clears(bare.stream, earlier, bare.setting(route[..earlier]))
+    }
+
     grace = rng.between(2, spare_minutes)
     raise(edit spots[spot], bare.stream.flow(minute + grace, bare.flips(route[..minute])))
+    proof routes.early_is_no_worse(
+      spots[spot],
+      bare.stream,
+      minute,
+      minute + grace,
+      bare.setting(route[..minute]),
+    )
   }
 
   // allow(slow-guard): it's checked twice for each draft.
-  Valley { ..bare, spots, flood_minute: route.size - 1 + spare_minutes }
+  built = Valley { ..bare, spots, flood_minute: route.size - 1 + spare_minutes }
+  prove every minute in 0..route.size {
+    built.setting(route[..minute]) == bare.setting(route[..minute])
+  } by {
+    raising_moves_no_gate(bare, built, route[..minute])
+  }
+
+  built
+}
+
+// Whether the spots are as they were, but for stones that have been made higher.
+spec fn are_raised(before: [Spot], after: [Spot]) -> Bool {
+  before.size == after.size and every at, spot in after { is_raised(before[at], spot) }
+}
+
+spec fn is_raised(before: Spot, after: Spot) -> Bool {
+  after.neighbors == before.neighbors and match before.footing {
+    :stone(channel, low) => after.footing is :stone(same, high) and same == channel and high >= low
+    else => after.footing == before.footing
+  }
+}
+
+proof fn raising_moves_no_gate(bare: Valley, built: Valley, route: [Size]) {
+  require are_raised(bare.spots, built.spots) and identical(bare.stream, built.stream)
+  claim built.setting(route) == bare.setting(route)
 }
 
 // Makes a stone just high enough to stand clear of that flow, unless it already does.
 fn raise(edit spot: Spot, flow: [Split]) {
+  claim is_raised(old spot, spot) and spot.is_above(flow)
+
   if spot.footing is :stone(channel, height) {
     spot.footing = :stone(channel, max(height, flow[channel.from].on(channel.side) + 1))
   }

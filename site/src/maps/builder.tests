@@ -7,7 +7,7 @@ fn plain_recipe(length: Size, width: Size, gates: Size, markers: Size) -> Recipe
 }
 
 test "the trip that a map is built around works, and par is no slower" (
-  seed: u32,
+  seed: Int,
   length: Length,
   width: Width,
   gates: Few,

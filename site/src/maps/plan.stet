@@ -1,11 +1,15 @@
 // Plans the trip that a map will be built around, before any stone has a height.
 import random { Rng }
+import ../rules/routes { is_joined }
 import ../rules/valley { Spot }
 
 pub data Plan { route: List<Size>, markers: List<Size> }
 
 // The trip leaves a camp on the right bank, and calls at a gate on the way to most of its markers.
 pub fn Plan.new(spots: [Spot], marker_count: Size, edit rng: Rng) -> Plan {
+  claim is_joined(spots, result.route) and result.route.first() == result.route.last()
+  claim every marker in result.markers { result.route.has(marker) }
+
   var unused = List<Size>.filled_by(spots.size, spot => spot)
   rng.shuffle(edit unused)
   camp = unused.max_by(spot => spots[spot].place.across) else panic("a map has no spots")
@@ -15,6 +19,9 @@ pub fn Plan.new(spots: [Spot], marker_count: Size, edit rng: Rng) -> Plan {
   var plan = Plan { route: [camp], markers: scatter(spots, unused, camp, marker_count) }
   var left = copy plan.markers
   while take_nearest(spots, edit left, plan.end()) is some(marker) {
+    invariant is_joined(spots, plan.route) and plan.route.first() == camp
+    invariant every wanted in plan.markers { left.has(wanted) or plan.route.has(wanted) }
+
     if take_nearest(spots, edit gates, marker) is some(gate) { plan.walk_to(spots, gate, edit rng) }
     plan.walk_to(spots, marker, edit rng)
   }
@@ -49,6 +56,10 @@ fn take_nearest(spots: [Spot], edit choices: List<Size>, to: Size) -> Size? {
 
 // Goes on to `goal` by one of the shortest ways.
 fn Plan.walk_to(edit self, spots: [Spot], goal: Size, edit rng: Rng) {
+  proved require is_joined(spots, @route)
+  claim is_joined(spots, @route) and (old @route).is_prefix_of(@route) and @route.last() == goal
+  claim @markers == old @markers
+
   hops = hops_from(spots, goal)
   while @end() != goal {
     here = @end()

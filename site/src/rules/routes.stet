@@ -1,6 +1,6 @@
 // How claims speak of every route that she could take. None of this is ever run.
-import ./valley { Valley }
-import ./water
+import ./valley { Spot, Valley }
+import ./water { Stream }
 
 // Whether she can hop on from the end of a route: the spot is next to her, and dry when she lands.
 pub spec fn can_hop(valley: Valley, route: [Size], to: Size) -> Bool {
@@ -8,6 +8,13 @@ pub spec fn can_hop(valley: Valley, route: [Size], to: Size) -> Bool {
     and here < valley.spots.size
     and valley.spots[here].neighbors.has(to)
     and valley.stands_clear(to, route.size, valley.setting(route))
+}
+
+// Whether each spot of a route is next to the one before, whatever the water does.
+pub spec fn is_joined(spots: [Spot], route: [Size]) -> Bool {
+  every minute in 1..route.size {
+    spots.get(route[minute - 1]) is some(spot) and spot.neighbors.has(route[minute])
+  }
 }
 
 pub spec fn is_lawful(valley: Valley, route: [Size]) -> Bool {
@@ -29,11 +36,11 @@ pub spec fn finishes(valley: Valley, start: [Size], route: [Size]) -> Bool {
 }
 
 // She loses nothing by getting somewhere early, since what's dry later is dry then too.
-pub proof fn early_is_no_worse(valley: Valley, spot: Size, early: Int, late: Int, setting: [Bool]) {
-  require early <= late and valley.stands_clear(spot, late, setting)
-  claim valley.stands_clear(spot, early, setting)
+pub proof fn early_is_no_worse(spot: Spot, stream: Stream, early: Int, late: Int, setting: [Bool]) {
+  require early <= late and spot.clears(stream, late, setting)
+  claim spot.clears(stream, early, setting)
 
-  if valley.spots[spot].footing is :stone(channel, _) {
-    water.carried_only_rises(valley.stream, channel.from, channel.side, early, late, setting)
+  if spot.footing is :stone(channel, _) {
+    water.carried_only_rises(stream, channel.from, channel.side, early, late, setting)
   }
 }

@@ -195,7 +195,13 @@ proof fn Search.keeps_up(self, route: [Size], to: Size, minute: Int) {
     }
   } by {
     landing = (@minutes.get(state) else 0) + 1
-    routes.early_is_no_worse(@valley, to, landing, route.size, @valley.setting(route))
+    routes.early_is_no_worse(
+      @valley.spots[to],
+      @valley.stream,
+      landing,
+      route.size,
+      @valley.setting(route),
+    )
     prove is_tried(@valley, @gates, @minutes, state, to, landing)
     prove may_hop(@valley, @gates, state, to, landing)
     prove every next: State {

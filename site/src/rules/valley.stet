@@ -14,6 +14,12 @@ pub fn Spot.is_above(self, flow: [Split]) -> Bool {
   flow[channel.from].on(channel.side) < height
 }
 
+pub spec fn Spot.clears(self, stream: Stream, minute: Int, setting: [Bool]) -> Bool {
+  :stone(channel, height) = @footing else return true
+  channel.from < stream.junctions.size
+    and stream.carried(channel.from, channel.side, minute, setting) < height
+}
+
 // The junction of the gate that's here, if there is one.
 pub fn Spot.gate(self) -> Size? {
   if @footing is :gate(junction) { junction } else { none }
@@ -54,10 +60,7 @@ pub spec fn Valley.setting(self, route: [Size]) -> [Bool] {
 
 // What `is_dry` works out.
 pub spec fn Valley.stands_clear(self, spot: Size, minute: Int, setting: [Bool]) -> Bool {
-  spot < @spots.size
-    and minute < @flood_minute
-    and (@spots[spot].footing is not :stone(channel, height)
-      or @stream.carried(channel.from, channel.side, minute, setting) < height)
+  spot < @spots.size and minute < @flood_minute and @spots[spot].clears(@stream, minute, setting)
 }
 
 pub fn Valley.is_dry(self, spot: Size, minute: Minute, flips: [Size]) -> Bool {
