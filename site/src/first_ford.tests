@@ -19,7 +19,9 @@ pub fn spot(number: Int, part: Str = "") -> Text { css("#spot-{number} {part}") 
 
 // The numbers of the spots that are drawn with this part.
 pub fn spots_with(tab: BrowserTab, part: Str) -> List<Int> {
-  List.filled_by(22, number => number).filter(number => tab.count(spot(number, part)) > 0)
+  List
+    .filled_by(tab.count(css(".spot")), number => number)
+    .filter(number => tab.count(spot(number, part)) > 0)
 }
 
 // The units in each running channel, from the glacier down.
