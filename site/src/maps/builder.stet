@@ -77,14 +77,11 @@ fn build_around(bare: Valley, route: [Size], edit rng: Rng) -> Valley {
 
   // Every stone gets a height that would do at some time, so that the route's don't stand out.
   for edit spot in spots {
-    invariant are_raised(bare.spots, spots)
-
     flips = bare.flips(route[..rng.below(route.size)])
     raise(edit spot, bare.stream.flow(rng.below(route.size), flips))
   }
 
   for minute, spot in route {
-    invariant are_raised(bare.spots, spots)
     invariant every earlier in 0..minute {
       route[earlier] < spots.size
         and spots[route[earlier]].clears(bare.stream, earlier, bare.setting(route[..earlier]))

@@ -19,7 +19,6 @@ pub fn Plan.new(spots: [Spot], marker_count: Size, edit rng: Rng) -> Plan {
   var plan = Plan { route: [camp], markers: scatter(spots, unused, camp, marker_count) }
   var left = copy plan.markers
   while take_nearest(spots, edit left, plan.end()) is some(marker) {
-    invariant is_joined(spots, plan.route) and plan.route.first() == camp
     invariant every wanted in plan.markers { left.has(wanted) or plan.route.has(wanted) }
 
     if take_nearest(spots, edit gates, marker) is some(gate) { plan.walk_to(spots, gate, edit rng) }

@@ -70,9 +70,7 @@ pub fn quickest_finish(trip: Trip) -> List<Size>? {
 
   var reached: List<State> = [start], minute = trip.minutes()
   while not reached.is_empty() {
-    invariant identical(search.valley, valley) and search.start == trip.route
-    invariant search.minutes.get(start) == trip.minutes()
-      and describes(valley, search.gates, start, trip.route)
+    // Earlier minutes have been searched in full, and `reached` has all that's new at this one.
     invariant search.is_done_before(minute) and is_frontier(search.minutes, reached, minute)
 
     home = reached.first_where(state => state.spot == valley.camp and state.missing == 0)

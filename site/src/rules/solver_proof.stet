@@ -108,7 +108,6 @@ proof fn Search.route_leads_there(self, state: State) {
   if @came_from.get(state) is some(some(before)) {
     @route_leads_there(before)
     landing_is_described(@valley, @gates, before, @route_to(before), state.spot, state)
-    prove can_hop(@valley, @route_to(before), state.spot)
   }
 }
 
@@ -202,8 +201,6 @@ proof fn Search.keeps_up(self, route: [Size], to: Size, minute: Int) {
       route.size,
       @valley.setting(route),
     )
-    prove is_tried(@valley, @gates, @minutes, state, to, landing)
-    prove may_hop(@valley, @gates, state, to, landing)
     prove every next: State {
       if is_landing(@valley, @gates, state, to, next) {
         describes(@valley, @gates, next, route + [to])
@@ -223,7 +220,6 @@ proof fn Search.misses_nothing(self, route: [Size], size: Int, minute: Int) {
   if size > @start.size {
     @misses_nothing(route, size - 1, minute)
     @keeps_up(route[..size - 1], route[size - 1], minute)
-    prove route[..size] == route[..size - 1] + [route[size - 1]]
   }
 }
 
@@ -233,20 +229,6 @@ proof fn Search.none_finish_before(self, start: State, minute: Int) {
   claim every route: List<Size> {
     if finishes(@valley, @start, route) { route.size > minute }
   } by {
-    if route.size <= minute {
-      @misses_nothing(route, route.size, minute)
-      prove every state: State {
-        if describes(@valley, @gates, state, route) and @minutes.has(state) {
-          is_home(@valley, state)
-        }
-      } by {
-        no_bits_is_zero(state)
-      }
-    }
+    if route.size <= minute { @misses_nothing(route, route.size, minute) }
   }
-}
-
-proof fn no_bits_is_zero(state: State) {
-  require state.missing >= 0 and every bit in 0..63 { not is_set(state.missing, bit) }
-  claim state.missing == 0
 }
