@@ -42,3 +42,13 @@ test "a hint is for the minute that the slider shows" {
   tab.click("Hint")
   expect tally(tab) == ["1", "0/2"] and spots_with(tab, ".hinted") == [7]
 }
+
+test "a route is called lost from its first wrong hop, and not while the slider is before that" {
+  tab = open_tab("/")
+  hop(tab, [7, 1])
+  tab.click("Hint")
+  expect message(tab).starts_with("That route can’t get her home.") and tally(tab)[0] == "3"
+  tab.type("Time", "2")
+  tab.click("Hint")
+  expect message(tab) == "Hop to the green ring, and she can be home at minute 12."
+}

@@ -59,6 +59,15 @@ test "Undo takes back a hop with its flip, and it takes back Start over too" {
   expect tally(tab) == ["2", "1/2"] and tab.count(css(".hop")) == 2
 }
 
+test "Undo takes back a press of two hops one at a time" {
+  tab = open_tab("/")
+  hop(tab, [7])
+  tab.click("Undo")
+  expect tally(tab) == ["1", "0/2"]
+  tab.click("Undo")
+  expect tally(tab) == ["0", "0/2"] and tab.is_disabled("Undo")
+}
+
 test "dawdling until the flood strands her" {
   tab = open_tab("/")
   for _ in 0..10 { hop(tab, [21, 15]) }

@@ -70,6 +70,17 @@ test fingerprint_and_par {
   "4294967295"   => ("2dc03f9e306c", 32)
 }
 
+// A small change to how drafts are chosen may only alter one map in a hundred.
+test "the maps of a whole year stay as they were" {
+  set_time_limit(300s)
+  first = (time.Date.of(2027, 1, 1) else panic("that's a date")).day_number()
+  year = List.filled_by(
+    365,
+    day => fingerprint(linked("{time.Date.from_day_number(first + day)}").best.valley),
+  )
+  expect codec.hex(sha256.sha256(year.join(" "))[..6]) == "279e476ef73b"
+}
+
 test "each day has a map of its own, which isn't the uncharted map with that day's number" {
   set_time_limit(120s)
   first = time.Date.of(2027, 12, 20) else panic("that's a date")
