@@ -23,32 +23,57 @@ The glacier gives one more unit of water each minute, and the whole stream feels
 
 ### Proved
 
-The claims are in site/src/rules, and are about calls that return.
+The claims are in site/src: in rules/, maps/ and outing.stet. They're about calls that return, so they don't rule out a panic or an endless loop.
 
+**The water**
 - At every fork and gate, the whole units of water leaving equal those arriving. An open fork shares them evenly, and a gate lets none down its shut side.
 - While the gates are left alone, no channel ever falls.
-- Every hop of every route goes to a neighboring spot that's dry at that minute, given the gates flipped so far. Until she's home, every such hop is allowed. A refused hop leaves the route as it was.
+
+**The trip**
+- Every hop of every route goes to a neighboring spot that's dry at that minute, given the gates flipped so far. Until she's home, every such hop is allowed. A refused hop leaves the route as it was, even if it's the second of two.
 - Landing on a gate flips it, and no other hop does.
-- She's home just when she's in camp and has called at every marker.
-- The number worked out for a stone is exactly how long it stays dry.
+- She's home just when she's in camp and has called at every marker, and the trip ends there.
+- The trip that's being played is on the map that's open, even after Undo. That the address opens the right map is only tested.
+
+**The slider**
+- The scene worked out for a minute has the map, the route and the gates as they stood then, and that minute's water. Past the route's end, the gates are as she left them.
+- In a scene, a stone's number is exactly how long it stays dry, and a gate's preview is exactly how many minutes a flip would add to that or take from it. Drawing the scene is only tested.
+
+**Par and hints**
+- Every map is built around a trip that works. Whatever the seed and size, the planned trip calls at every marker and returns, the raised stones keep it dry, and the solver then finds a way home. Getting as far as a plan is only tested (see below).
+- Par can be met, and no trip is quicker.
+- By a hint's hop she can be home at the minute that it names, and no way on from there is quicker. It goes back along the route only if nothing could get her home from any later minute. There's a hint until she's home. Putting it into words is only tested.
+
+**Best times**
+- Entering a trip in the logbook changes no other map's score. It changes that map's only if the trip is finished, and then to its minutes and the map's par. After a finish, the best time is no slower than that trip. The compiler checks that the page records a score in no other way.
 - Recording a score never loses a best time, or makes one worse.
+- No two maps have the same name, in an address or in the logbook.
+- A score's stars are as "How to play" gives them above.
 
-### Checked whenever a map is built
+Those stop at the browser's storage. That each finish is entered and saved is only tested, and a logbook that has been edited by hand is believed.
 
-Every map is built around a trip that works. The builder plans a trip, and raises its stones to keep it dry. The quickest trip is then walked by the rules above, and it's proved that a `Puzzle` can't exist without such a trip. That the builder always passes this check, and doesn't panic, is only tested, on generated seeds and sizes.
+### Checked as it runs
+
+A slip in one of these would be a panic. That none happens is only tested.
+
+- While a map is laid out: that its channels run downhill, that its spots name only what's on the map, and that the plan can reach each place that it makes for. It's tried on generated sizes, dates and seeds, negative ones too, and on the first draft of every daily map from 2027 to 2036.
+- On Undo: that the rules allow the earlier route.
 
 ### Only tested
 
-- That no trip beats par. The solver is compared with two slower searches, on small maps.
+- That a name always gives the same map. Digests pin the nine surveys, every day of 2027, and a few other dates and uncharted numbers. If one changes, so has the meaning of shared addresses and saved times.
+- That each day has a map of its own, on twenty days in a row.
+- That a map has as many gates and markers as it should.
 - That a map can't be finished without flipping a gate. It's tested for the nine surveys and twenty uncharted maps, and for the rest it's only the builder's aim.
 - That each stone is laid in its own channel.
-- Hints, stars, links, saving, the gestures and keys, and all that the page draws and says. The page tests read back the first survey, and compare it with answers that were worked out by hand.
+- That Undo brings back each earlier route in turn.
+- The gestures and keys, and all that the page draws and says. The page tests compare the first survey, and the second, where one gate feeds another, with answers that were worked out by hand. On the largest survey, a daily map and an uncharted one, they play the quickest trip, and compare the stones with the rules after each flip.
 
 Nobody has listened to the sound, or tried the page with a screen reader.
 
 ## The code
 
-In site/src, rules/ has the water, the trip, the solver and the score, and maps/ builds the maps. Neither has vars or views. game.stet holds the game in progress, picture/ draws the map, and the rest is the bars and dialogs round it.
+In site/src, rules/ has the water, the trip, the solver and the score, and maps/ builds the maps. outing.stet ties a map to the trip across it. None of those has vars or views. game.stet holds the game in progress, picture/ draws the map, and the rest is the bars and dialogs round it.
 
 The page uses Stet's look, icons, dialogs, toasts, shortcuts and extra/undo. It leaves these parts:
 

@@ -48,6 +48,7 @@ pub fn Outing.go_to(edit self, goal: Size, from: Minute) fails Refused {
     if longer.is_home() { break }
   }
 
+  // Undo takes the hops back one at a time.
   for route in routes[..routes.size - 1] { @history.record(route) }
   @trip = longer
 }
