@@ -45,6 +45,12 @@ pub fn finish(tab: BrowserTab, numbers: [Int]) {
   wait(1s)
 }
 
+// Opens a map from the list.
+pub fn choose(tab: BrowserTab, name: Str) {
+  tab.click("Maps")
+  tab.click(css(".cards a", showing: name))
+}
+
 pub fn message(tab: BrowserTab) -> Text { tab.texts(css("#message"))[0] }
 
 // The minute that's showing, and the markers that she has by then.

@@ -1,14 +1,9 @@
 import test_tabs { BrowserTab, css, open_blank_tab, open_tab, role, wait }
-import ./first_ford { finish, hop, quickest, tally }
+import ./first_ford { choose, finish, hop, quickest, tally }
 
 with test_tabs
 
 fn title(tab: BrowserTab) -> Text { tab.texts(css("#map-title"))[0] }
-
-fn choose(tab: BrowserTab, name: Str) {
-  tab.click("Maps")
-  tab.click(css(".cards a", showing: name))
-}
 
 test "another map starts afresh, with nothing to undo or left playing, and Back leaves it" {
   tab = open_tab("/")
