@@ -15,7 +15,7 @@ It's written in Stet, whose pages are experimental. It has only been tried in Ch
 - **A stone's number** is how many more minutes it stays dry if no gate is flipped. The slanted numbers are units of water. Point at a gate to see the minutes that each stone would gain or lose.
 - **The slider** shows the water at any minute of the route, and forecasts it beyond. A hop from an earlier minute replaces the rest of the route, and Undo brings that back.
 - **Par** is the quickest trip. It earns three stars, up to four minutes more earns two, and any other finish earns one. Hints are free.
-- **Maps** has nine surveys, one for each day, and any number of uncharted ones. The address names the map, so it can be shared. The browser keeps your best times, but not an unfinished route.
+- **Maps** has nine surveys, one for each day, and any number of uncharted ones. The address names the map, so it can be shared. The browser keeps your best times, and each map opens with its route as you left it, finished or not. Undo then takes that route back a hop at a time, but has forgotten any that it replaced. If two tabs play one map, the route that changed last is kept.
 
 ## The rules
 
@@ -34,6 +34,7 @@ The claims are in site/src: in rules/, maps/ and outing.stet. They're about call
 - Landing on a gate flips it, and no other hop does.
 - She's home just when she's in camp and has called at every marker, and the trip ends there.
 - The trip that's being played is on the map that's open, even after Undo. That the address opens the right map is only tested.
+- A map that's opened with the route of any trip across it has that very route. Keeping the route in the browser is only tested.
 
 **The slider**
 - The scene worked out for a minute has the map, the route and the gates as they stood then, and that minute's water. Past the route's end, the gates are as she left them.

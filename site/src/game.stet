@@ -4,6 +4,7 @@ import storage
 import widgets/toasts
 import ./maps/atlas { MapId, Survey }
 import ./narration { Notice }
+import ./notebook
 import ./outing { Outing }
 import ./rules/hint { Hint }
 import ./rules/scene { Scene }
@@ -17,12 +18,12 @@ live logbook = storage.slot("logbook", Logbook())
 
 live linked_slug = router.query("map")
 
-var outing = Outing(linked_map())
+var outing = as_left(linked_map())
 pub var notice: Notice? = none
 pub var shows_result = false
 
 // Where the time slider is. It can be before the route's end, or after it.
-pub var minute: Minute = 0
+pub var minute: Minute = @outing.trip.minutes()
 
 pub live map = @outing.map
 pub live puzzle = @outing.puzzle
@@ -58,8 +59,16 @@ task follow_address {
 }
 
 fn open(id: MapId) {
-  @outing = Outing(id)
+  @outing = as_left(id)
   show_latest()
+}
+
+fn as_left(id: MapId) -> Outing { Outing.resume(id, notebook.route_on(id)) }
+
+task keep_route {
+  restart on @map, @trip.route
+
+  notebook.keep(@map, @trip.route)
 }
 
 pub fn any_uncharted() -> MapId { :uncharted(u32(Random.below(1_000_000))) }

@@ -1,5 +1,5 @@
-import test_tabs { BrowserTab, css, open_tab }
-import ./first_ford { choose, hop, quickest, spots_with, tally }
+import test_tabs { BrowserTab, css, open_blank_tab, open_tab }
+import ./first_ford { choose, finish, hop, quickest, spots_with, tally }
 
 with test_tabs
 
@@ -57,4 +57,48 @@ test "whatever was last done to a route, and however its map is left, it's there
   }
 
   expect drawn_route(tab) == traced and tally(tab)[0] == "{traced.size}"
+}
+
+test "a route that's brought back can be undone a hop at a time, and then finished" {
+  tab = open_tab("/")
+  hop(tab, quickest[..3])
+  tab.reload()
+  tab.click("Undo")
+  expect tally(tab) == ["2", "1/2"]
+  finish(tab, quickest[2..])
+  expect tab.is_visible("Home in 12 minutes") and tab.count(css("#map-title .earned")) == 3
+}
+
+test "tabs don't move each other's surveyor, and each map keeps its latest route" {
+  (one, twin, other) = (open_tab("/"), open_tab("/"), open_tab("/?map=plover-flats"))
+  hop(one, [16])
+  hop(twin, [21])
+  hop(other, [8])
+  hop(one, [7, 11])
+  hop(other, [1])
+  expect [one, twin, other].map(tab => tally(tab)[0]) == ["3", "1", "2"]
+  for tab in [twin, one, other] { tab.reload() }
+  expect [one, twin, other].map(tab => tally(tab)[0]) == ["3", "3", "2"]
+}
+
+test "a kept route that has been edited is followed only as far as the rules allow" {
+  (text, minute) = each(
+    ("[oops", "0"),
+    ("[]", "0"),
+    ("[15,-1]", "0"),
+    ("[15,16,999,7]", "1"),
+    ("[15,16,7,14,12,18,12]", "4"),
+  )
+  tab = open_blank_tab()
+  tab.store(:local, "route/first-ford", text)
+  tab.visit("/")
+  expect tally(tab)[0] == minute
+}
+
+test "if the route can't be saved, the page says so once and the game goes on" {
+  tab = open_tab("/")
+  tab.set_storage_full(true)
+  hop(tab, [16, 7, 11])
+  expect tally(tab) == ["3", "1/2"]
+  expect tab.screen().split_text("This browser couldn’t save the route.").list().size == 2
 }

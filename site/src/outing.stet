@@ -2,7 +2,7 @@
 import extra/undo
 import ./maps/atlas { MapId }
 import ./rules/puzzle { Puzzle }
-import ./rules/routes { works }
+import ./rules/routes { ends_at_home, is_lawful, works }
 import ./rules/score { Logbook, Score }
 import ./rules/trip { Refusal, Trip }
 import ./rules/water { Minute }
@@ -25,6 +25,29 @@ pub fn Outing.new(map: MapId) -> Outing {
 
   built = map.build()
   Outing { map, trip: built.start(), puzzle: built }
+}
+
+// Opens a map with a route that was kept. The rules judge each hop again, since it may have been
+// edited, and she stops at the first that they refuse.
+pub fn Outing.resume(map: MapId, route: [Size]) -> Outing {
+  claim result.map == map
+
+  // Any trip across this map comes back whole.
+  spec valley = map.build().best.valley
+  spec is_trip = is_lawful(valley, route)
+    and every size in 1..route.size { not ends_at_home(valley, route[..size]) }
+  claim if is_trip { result.trip.route == route }
+
+  var resumed = Outing(map)
+  for minute in 1..route.size {
+    invariant if is_trip { resumed.trip.route == route[..minute] }
+
+    before = copy resumed.trip.route
+    resumed.trip.hop(route[minute]) catch _ { break }
+    resumed.history.record(before)
+  }
+
+  resumed
 }
 
 pub fn Outing.can_undo(self) -> Bool { @history.can_undo() }
