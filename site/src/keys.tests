@@ -1,4 +1,4 @@
-import test_tabs { open_tab }
+import test_tabs { css, open_tab }
 import ./first_ford { spot, spots_with, tally }
 
 with test_tabs
@@ -36,4 +36,11 @@ test "Tab goes through the spots next to her, and Enter hops" {
   expect tab.is_focused(spot(21))
   tab.press("enter")
   expect spots_with(tab, ".ring") == [15, 19]
+}
+
+test "G previews a gate that she isn't next to" {
+  tab = open_tab("/")
+  tab.press("g")
+  expect tab.texts(css(".gain")) == ["+21", "−21", "+21", "−8", "−5"]
+  expect tab.is_focused(spot(11)) and tally(tab) == ["0", "0/2"]
 }
