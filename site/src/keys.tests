@@ -1,4 +1,4 @@
-import test_tabs { css, open_tab }
+import test_tabs { BrowserTab, css, open_tab }
 import ./first_ford { spot, spots_with, tally }
 
 with test_tabs
@@ -43,4 +43,25 @@ test "G previews a gate that she isn't next to" {
   tab.press("g")
   expect tab.texts(css(".gain")) == ["+21", "−21", "+21", "−8", "−5"]
   expect tab.is_focused(spot(11)) and tally(tab) == ["0", "0/2"]
+}
+
+fn explanation(tab: BrowserTab) -> List<Text> { tab.texts(css(".caption, .gain")) }
+
+test "all that pointing at the map shows can be found with the keyboard, without a hop" {
+  set_time_limit(120s)
+  tab = open_tab("/?map={each("first-ford", "plover-flats", "2027-01-08")}")
+  spot_count = tab.count(css(".spot"))
+  var found = Set.of([explanation(tab)])
+  for key in ["tab", "g", "s"] {
+    for _ in 0..spot_count {
+      tab.press(key)
+      found.add(explanation(tab))
+    }
+  }
+
+  expect tally(tab)[0] == "0"
+  for number in 0..spot_count {
+    tab.hover(spot(number))
+    expect found.has(explanation(tab))
+  }
 }
