@@ -2,8 +2,18 @@
 import widgets/shortcuts { Command }
 import ./game
 import ./picture/gestures
+import ./picture/watch
 
-pub type Action = hop(right: Int, down: Int) | earlier | later | play | hint | undo | start_over
+pub type Action =
+  | hop(right: Int, down: Int)
+  | next_gate
+  | next_stone
+  | earlier
+  | later
+  | play
+  | hint
+  | undo
+  | start_over
 
 pub const commands: List<Command<Action>> = [
   Command { id: :hop(-1, -1), label: "Hop up and left", keys: "q" },
@@ -14,6 +24,8 @@ pub const commands: List<Command<Action>> = [
   Command { id: :hop(-1, 1), label: "Hop down and left", keys: "z" },
   Command { id: :hop(0, 1), label: "Hop down", keys: "x" },
   Command { id: :hop(1, 1), label: "Hop down and right", keys: "c" },
+  Command { id: :next_gate, label: "Look at the next gate", keys: "g" },
+  Command { id: :next_stone, label: "Look at the next stone", keys: "s" },
   Command { id: :earlier, label: "A minute earlier", keys: "left" },
   Command { id: :later, label: "A minute later", keys: "right" },
   Command { id: :play, label: "Play or pause", keys: "p" },
@@ -28,6 +40,8 @@ pub fn press(event: KeyEvent) {
   action = @listener.press(event, commands) else return
   match action {
     :hop(right, down) => gestures.hop_toward(right, down)
+    :next_gate => watch.focus_next(footing => footing is :gate(_))
+    :next_stone => watch.focus_next(footing => footing is :stone(_, _))
     :earlier => game.look_at(game.minute - 1)
     :later => game.look_at(game.minute + 1)
     :play => game.play_or_pause()

@@ -8,24 +8,7 @@ import ./layout
 import ./route { Route, Trails, Walker }
 import ./scenery { Flood, Glacier, Land }
 import ./spots { SpotFigure }
-
-// The spot that has the pointer or the focus gets a caption, unless she's standing on it. If it's a
-// gate, the stones also show what a flip would do.
-var watched: Size? = none
-
-live watched_spot = if @watched is some(spot)
-    and spot < game.valley.spots.size
-    and spot != game.scene.trip.here() {
-  @watched
-} else {
-  none
-}
-
-live previewed_gate = if @watched_spot is some(spot) {
-  game.valley.spots[spot].gate()
-} else {
-  none
-}
+import ./watch
 
 pub view Board() {
   <div class="board">
@@ -55,7 +38,7 @@ pub view Board() {
       </g>
       <Walker scene={game.scene} chart={layout.chart}/>
     </svg>
-    if @watched_spot is some(spot) and game.valley.spots[spot].footing is not :gravel {
+    if watch.spot is some(spot) and game.valley.spots[spot].footing is not :gravel {
       <p class="caption" aria-hidden="true">{narration.describe_spot(game.scene, spot)}</p>
     }
   </div>
@@ -64,7 +47,7 @@ pub view Board() {
 view SpotButton(spot: Size) {
   live is_open = not game.scene.is_forecast() and game.scene.trip.refusal(spot) is none
   live description = narration.describe_spot(game.scene, spot)
-  live gain = if @previewed_gate is some(gate) { game.scene.minutes_gained(spot, gate) } else { 0 }
+  live gain = if watch.gate is some(gate) { game.scene.minutes_gained(spot, gate) } else { 0 }
 
   // The empty handler makes the spot follow a drag, whose moves then bubble up to the map.
   <g
@@ -77,10 +60,10 @@ view SpotButton(spot: Size) {
     aria-label={@description}
     on.keydown.enter={game.go_to(spot)}
     on.keydown.space.prevent={game.go_to(spot)}
-    on.focus={@watched = spot}
-    on.blur={@watched = none}
-    on.pointerenter={@watched = spot}
-    on.pointerleave={@watched = none}
+    on.focus={watch.turn_to(spot)}
+    on.blur={watch.turn_to(none)}
+    on.pointerenter={watch.turn_to(spot)}
+    on.pointerleave={watch.turn_to(none)}
     on.pointerdown={gestures.press(event, spot)}
     on.pointermove={}
   >
