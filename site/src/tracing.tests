@@ -147,3 +147,12 @@ test "neither a right click nor a stray second finger moves her" {
   tab.finger_move(css("#map"), x, y, finger: 2)
   expect tally(tab) == ["0", "0/2"]
 }
+
+test "a drag can start from her head" {
+  tab = open_tab("/")
+  (x, y) = center(tab, 15)
+  tab.point_at(css("#map"), x, y - 38.0)
+  tab.pointer_down()
+  point_at(tab, [16])
+  expect tally(tab) == ["1", "0/2"]
+}
