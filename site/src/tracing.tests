@@ -1,5 +1,5 @@
 import test_tabs { BrowserTab, css, open_tab }
-import ./first_ford { center, countdowns, hop, message, spot, spots_with, tally, units }
+import ./first_ford { center, countdowns, hop, message, quickest, spot, spots_with, tally, units }
 
 with test_tabs
 
@@ -155,4 +155,24 @@ test "a drag can start from her head" {
   tab.pointer_down()
   point_at(tab, [16])
   expect tally(tab) == ["1", "0/2"]
+}
+
+test "a drag can start from every part of her, whatever she stands on and either way up" {
+  set_time_limit(120s)
+  tab = open_tab("/")
+  tab.set_reduced_motion(true)
+  tab.resize(each(1280, 390), 800)
+  (minutes, next) = each((1, 7), (2, 11), (3, 5))
+  hop(tab, quickest[..minutes])
+  parts = tab.bounding_boxes(css("#walker .jump > :not(.carried)"))
+  expect not parts.is_empty()
+  for part in parts {
+    tab.point_at(css("main"), part.x + part.width / 2.0, part.y + 1.0)
+    tab.pointer_down()
+    expect tally(tab)[0] == "{minutes}"
+    point_at(tab, [next])
+    tab.pointer_up()
+    expect tally(tab)[0] == "{minutes + 1}"
+    tab.press("ctrl+z")
+  }
 }
