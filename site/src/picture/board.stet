@@ -37,11 +37,24 @@ pub view Board() {
         <Tent/>
       </g>
       <Walker scene={game.scene} chart={layout.chart}/>
+      <Handle spot={game.scene.trip.here()}/>
     </svg>
     if watch.spot is some(spot) and game.valley.spots[spot].footing is not :gravel {
       <p class="caption" aria-hidden="true">{narration.describe_spot(game.scene, spot)}</p>
     }
   </div>
+}
+
+// She's taller than her spot's target, so this takes presses on the rest of her. Her drawing can't,
+// since it lags behind a hop and would take those meant for the spot that she has left.
+view Handle(spot: Size) {
+  <path
+    class="target"
+    d="M -17 -49 H 17 V -20 H -17 Z"
+    transform={layout.position(spot).translate()}
+    on.pointerdown={gestures.press(event, spot)}
+    on.pointermove={}
+  />
 }
 
 view SpotButton(spot: Size) {
