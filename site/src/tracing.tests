@@ -176,3 +176,10 @@ test "a drag can start from every part of her, whatever she stands on and either
     tab.press("ctrl+z")
   }
 }
+
+test "a second finger that lands on a stone doesn't take her there" {
+  tab = open_tab("/")
+  tab.finger_down(css("#map"), center(tab, 15).0, center(tab, 15).1)
+  tab.finger_down(css("#map"), center(tab, 21).0, center(tab, 21).1, finger: 2)
+  expect tally(tab) == ["0", "0/2"]
+}
