@@ -183,3 +183,18 @@ test "a second finger that lands on a stone doesn't take her there" {
   tab.finger_down(css("#map"), center(tab, 21).0, center(tab, 21).1, finger: 2)
   expect tally(tab) == ["0", "0/2"]
 }
+
+test "wherever a second finger comes and goes, the route is what the first one traces" {
+  set_time_limit(120s)
+  tab = open_tab("/")
+  tab.finger_down(css("#map"), center(tab, 16).0, center(tab, 16).1)
+  for number in 0..tab.count(css(".spot")) {
+    (x, y) = center(tab, number)
+    tab.finger_down(css("#map"), x + 10.0, y, finger: 2)
+    tab.finger_up(finger: 2)
+    expect tally(tab) == ["1", "0/2"] and message(tab) == "2 markers still to fetch."
+  }
+
+  tab.finger_move(css("#map"), center(tab, 7).0, center(tab, 7).1)
+  expect tally(tab) == ["2", "1/2"]
+}
