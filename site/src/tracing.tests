@@ -1,5 +1,7 @@
-import test_tabs { BrowserTab, css, open_tab }
-import ./first_ford { center, countdowns, hop, message, quickest, spot, spots_with, tally, units }
+import test_tabs { BrowserTab, css, open_tab, wait }
+import ./first_ford {
+  center, choose, countdowns, hop, message, quickest, spot, spots_with, tally, units,
+}
 
 with test_tabs
 
@@ -197,4 +199,28 @@ test "wherever a second finger comes and goes, the route is what the first one t
 
   tab.finger_move(css("#map"), center(tab, 7).0, center(tab, 7).1)
   expect tally(tab) == ["2", "1/2"]
+}
+
+test "a touch that outlasts its map doesn't shut out the next finger" {
+  tab = open_tab("/")
+  choose(tab, "Milkwater")
+  tab.finger_down(css("#map"), center(tab, 30).0, center(tab, 30).1)
+  tab.back()
+  tab.finger_move(css("footer"), 5.0, 5.0)
+  tab.finger_up()
+  expect tally(tab) == ["0", "0/2"]
+  tab.tap(spot(16))
+  expect tally(tab) == ["1", "0/2"]
+}
+
+test "a touch that the score interrupts doesn't shut out the next finger" {
+  set_time_limit(120s)
+  tab = open_tab("/")
+  hop(tab, quickest[..quickest.size - 1])
+  tab.finger_down(css("#map"), center(tab, 15).0, center(tab, 15).1)
+  wait(1s)
+  tab.finger_up()
+  tab.tap("Try again")
+  tab.tap(spot(16))
+  expect tally(tab) == ["1", "0/2"]
 }

@@ -11,8 +11,16 @@ data Drag { pointer: Int, spot: Size }
 
 var drag: Drag? = none
 
+// The map may never hear a release once its spots have been replaced, or the score covers them.
+task end_drag {
+  restart on game.map, game.shows_result
+
+  @drag = none
+}
+
 pub fn press(event: PointerEvent, spot: Size) {
   if event.button != 0 { return }
+  if @drag is some(held) and held.pointer != event.id { return }
   @drag = Drag { pointer: event.id, spot }
   game.go_to(spot)
 }
