@@ -224,3 +224,12 @@ test "a touch that the score interrupts doesn't shut out the next finger" {
   tab.tap(spot(16))
   expect tally(tab) == ["1", "0/2"]
 }
+
+test "a drag from a gate doesn't leave that gate's preview on the stones" {
+  tab = open_tab("/")
+  hop(tab, [7, 11])
+  point_at(tab, [11])
+  tab.pointer_down()
+  point_at(tab, [5, 13])
+  expect tally(tab)[0] == "5" and spots_with(tab, ".gain") == []
+}
