@@ -233,3 +233,20 @@ test "a drag from a gate doesn't leave that gate's preview on the stones" {
   point_at(tab, [5, 13])
   expect tally(tab)[0] == "5" and spots_with(tab, ".gain") == []
 }
+
+test "during a drag, the caption and the preview are those of the spot that's pointed at" {
+  set_time_limit(120s)
+  tab = open_tab("/")
+
+  // These start from a stone, gravel and the gate. Stone 13 is under water until the gate is
+  // flipped, and 14 afterward. The second ends on a gate that's too far away.
+  path = each<List<Int>>([16, 7, 14, 12, 13], [15, 21, 19, 11], [11, 7, 14], [16, 7])
+  if path[0] == 11 { hop(tab, [7]) }
+  point_at(tab, path[..1])
+  tab.pointer_down()
+  point_at(tab, path[1..])
+  while_dragging = tab.texts(css(".caption, .gain"))
+  tab.pointer_up()
+  point_at(tab, [0, path[path.size - 1]])
+  expect while_dragging == tab.texts(css(".caption, .gain"))
+}
