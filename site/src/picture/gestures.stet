@@ -2,6 +2,7 @@
 import ../game
 import ./layout
 import ./point { Point }
+import ./watch
 
 // How near a drag has to pass to a spot, in the picture's units.
 const drag_radius = 28.0
@@ -33,6 +34,9 @@ pub fn move(event: PointerEvent) {
   if spot == held.spot { return }
   @drag = Drag { ..held, spot }
   game.go_to(spot)
+
+  // The spot where the drag began has captured the pointer, so this one doesn't hear it enter.
+  watch.turn_to(spot)
 }
 
 pub fn release(event: PointerEvent) {
