@@ -1,5 +1,5 @@
 import test_tabs { css, open_tab, wait }
-import ./first_ford { hop, message, spots_with, tally, units }
+import ./first_ford { hop, message, spot, spots_with, tally, units }
 
 with test_tabs
 
@@ -69,4 +69,10 @@ test "Play runs on to the flood, unless it's paused or she hops" {
   expect tally(tab)[0] == "0"
   wait(12s)
   expect tally(tab)[0] == "21" and tab.is_visible("Play")
+}
+
+test "at the melt, a stone in an empty channel is said to be under the melt" {
+  tab = open_tab("/")
+  tab.type("Time", "21")
+  expect tab.name_of(spot(14)) == "Stone, under water. The melt covers everything."
 }
