@@ -87,6 +87,7 @@ pub fn describe_spot(scene: Scene, spot: Size) -> Text {
   match trip.valley.spots[spot].footing {
     :gravel => if spot == trip.valley.camp { "The camp" } else { "Gravel{marker}" }
     :gate(_) => "Sluice gate. Landing on it sends its water down the other branch."
+    :stone(_, _) if scene.is_flooded() => "Stone{marker}, under water. The melt covers everything."
     :stone(channel, height) => {
       units = scene.flow()[channel.from].on(channel.side)
       outlook = describe_outlook(scene.outlook(spot))
