@@ -92,3 +92,12 @@ test "a best time is saved for its own map alone, and only for a finish" {
   expect tab.stored(:local, "logbook")
     == `{"best":{` + earlier + `,"first-ford":{"minutes":14,"par":12}}}`
 }
+
+test "an absurd score in the logbook doesn't take the header away" {
+  tab = open_blank_tab()
+  absurd = `{"minutes":-9223372036854775807,"par":-9223372036854775808}`
+  tab.store(:local, "logbook", `{"best":{"first-ford":` + absurd + `}}`)
+  tab.visit("/?map=first-ford")
+  choose(tab, "Milkwater")
+  expect title(tab) == "4. Milkwater"
+}
