@@ -1,6 +1,9 @@
 // A finished trip is scored by the minutes that it took.
 import json { Json }
 
+// Scores are read from the browser's storage, so they may hold any numbers.
+must not panic
+
 pub data Score { minutes: Int, par: Int }
 pub Score is Json
 
