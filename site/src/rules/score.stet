@@ -11,7 +11,7 @@ pub fn Score.stars(self) -> Int {
   claim 1 <= result <= 3
   claim (result == 3) == (@minutes <= @par) and (result == 1) == (@minutes > @par + 4)
 
-  if @minutes <= @par { 3 } else if @minutes - 4 <= @par { 2 } else { 1 }
+  if @minutes <= @par { 3 } else if i128(@minutes) - 4 <= @par { 2 } else { 1 }
 }
 
 // The best score on each map, by the name that the map has in a link. Only `record` can change one.
