@@ -5,7 +5,9 @@ import ../rules/valley { Footing }
 
 var latest: Size? = none
 
-pub live spot = if @latest is some(at) and at < game.valley.spots.size and at != game.scene.trip.here() {
+pub live spot = if @latest is some(at)
+    and at < game.valley.spots.size
+    and at != game.scene.trip.here() {
   @latest
 } else {
   none
