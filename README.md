@@ -30,7 +30,7 @@ The claims are in site/src: in rules/, maps/ and outing.stet. They're about call
 - While the gates are left alone, no channel ever falls.
 
 **The trip**
-- Every hop of every route goes to a neighboring spot that's dry at that minute, given the gates flipped so far. Until she's home, every such hop is allowed. A refused hop leaves the route as it was, even if it's the second of two.
+- Every hop of every route goes to a neighboring spot that's dry at that minute, given the gates flipped so far. Until she's home, picking any such spot takes her there in just one hop. No pick takes more than two, and a refused hop leaves the route as it was, even if it's the second. Finding the way to a spot that's two hops off is only tested.
 - Landing on a gate flips it, and no other hop does.
 - She's home just when she's in camp and has called at every marker, and the trip ends there.
 - The trip that's being played is on the map that's open, even after Undo. That the address opens the right map is only tested.

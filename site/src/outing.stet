@@ -2,7 +2,7 @@
 import extra/undo
 import ./maps/atlas { MapId }
 import ./rules/puzzle { Puzzle }
-import ./rules/routes { ends_at_home, is_lawful, works }
+import ./rules/routes { can_hop, ends_at_home, is_lawful, works }
 import ./rules/score { Logbook, Score }
 import ./rules/trip { Refusal, Trip }
 import ./rules/water { Minute }
@@ -59,9 +59,16 @@ pub fn Outing.go_to(edit self, goal: Size, from: Minute) fails Refused {
 
   // If either hop is refused, she takes neither.
   claim if fails { identical(self, old self) }
+  spec so_far = (old @trip.route)[..min(from + 1, old @trip.route.size)]
   claim if succeeds {
-    (old @trip.route)[..min(from + 1, old @trip.route.size)].is_prefix_of(@trip.route)
+    so_far.is_prefix_of(@trip.route)
+      and so_far.size < @trip.route.size <= so_far.size + 2
       and (@trip.here() == goal or @trip.is_home())
+  }
+
+  // Until she's home, a dry spot next to her is never refused, and costs her just one minute.
+  claim if can_hop(old @trip.valley, so_far, goal) and not ends_at_home(old @trip.valley, so_far) {
+    succeeds and @trip.route == so_far + [goal]
   }
 
   var longer = @trip.until(from), routes: List<List<Size>> = [@trip.route]
@@ -85,7 +92,7 @@ pub fn Outing.start_over(edit self) {
 
 // Returns false if there's nothing to undo.
 pub fn Outing.take_back(edit self) -> Bool {
-  claim @map == old @map
+  claim @map == old @map and result == old @can_undo()
 
   var route = copy @trip.route
   if not @history.undo(edit route) { return false }

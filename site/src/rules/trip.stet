@@ -63,6 +63,7 @@ pub fn Trip.is_stranded(self) -> Bool { @neighbors().all(to => @refusal(to) == :
 
 // The hops to try for a spot that the player picks. If it's two away, they include the one between.
 pub fn Trip.way_to(self, goal: Size) -> List<Size> {
+  if @neighbors().has(goal) { return [goal] }
   between = @neighbors().first_where(spot => @valley.spots[spot].neighbors.has(goal))
   if between is some(spot) { [spot, goal] } else { [goal] }
 }

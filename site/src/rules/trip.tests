@@ -42,3 +42,10 @@ test "going back in time puts the gates back" {
   expect trip.until(0).flips() == [] and trip.until(2).flips() == [0]
   expect trip.until(9).flips() == [0, 0]
 }
+
+test "the way to a neighbor is one hop, even if there's also a way in two" {
+  var valley = ford()
+  valley.spots[camp].neighbors.push(far_bank)
+  expect Trip(valley).way_to(far_bank) == [far_bank]
+  expect Trip(valley).way_to(island) == [low_stone, island]
+}
