@@ -57,7 +57,7 @@ Those stop at the browser's storage. That each finish is entered and saved is on
 
 A slip in one of these would be a panic. That none happens is only tested.
 
-- While a map is laid out: that its channels run downhill, that its spots name only what's on the map, and that the plan can reach each place that it makes for. It's tried on generated sizes, dates and seeds, negative ones too, and on the first draft of every daily map from 2027 to 2036.
+- While a map is laid out: that its channels run downhill, that each spot's neighbors and the junction that feeds each stone are on the map, and that the plan can reach each place that it makes for. It's tried on generated sizes, dates and seeds, negative ones too, and on the first draft of every daily map from 2027 to 2036.
 - On Undo: that the rules allow the earlier route.
 
 ### Only tested
@@ -66,7 +66,7 @@ A slip in one of these would be a panic. That none happens is only tested.
 - That each day has a map of its own, on twenty days in a row.
 - That a map has as many gates and markers as it should.
 - That a map can't be finished without flipping a gate. It's tested for the nine surveys and twenty uncharted maps, and for the rest it's only the builder's aim.
-- That each stone is laid in its own channel.
+- That each stone is laid in its own channel, and each gate's deck on its own gate.
 - That Undo brings back each earlier route in turn.
 - The gestures and keys, and all that the page draws and says. The page tests compare the first survey, and the second, where one gate feeds another, with answers that were worked out by hand. On the largest survey, a daily map and an uncharted one, they play the quickest trip, and compare the stones with the rules after each flip.
 

@@ -45,3 +45,23 @@ test "each stone lies in its own channel, and each hop is short and goes both wa
     }
   }
 }
+
+// `Trip.way_to` tries only the first way, and a Valley doesn't check what its gates' spots name.
+test "there's one way to a spot that's two hops off, and each gate has just one spot" (
+  seed: Int,
+  length: Length,
+  width: Width,
+) {
+  var rng = random.new(seed)
+  junctions = lay_junctions(Reach { length, width }, 4, edit rng)
+  spots = lay_spots(Reach { length, width }, junctions)
+  for at, spot in spots {
+    beyond = spot.neighbors.flat_map(next => spots[next].neighbors.filter(far => far != at))
+    expect Set.of(beyond).size == beyond.size
+  }
+
+  gates = List<Size>
+    .filled_by(junctions.size, at => at)
+    .filter(at => junctions[at].outlet is :gate(_, _, _))
+  expect spots.filter_map(spot => spot.gate()).sorted() == gates
+}
