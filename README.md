@@ -9,6 +9,15 @@ It's written in Stet, whose pages are experimental. It has only been tried in Ch
     stet prove
     stet release        # writes the site to site/dist
 
+## Open questions
+
+The spec is silent on these.
+
+- **Should a touch screen have a way to look without hopping?** A tap previews a gate only if she can't hop there, and a stone's height shows only when a hop is refused. A long press could do both, but a tap would then have to hop when the finger lifts.
+- **Should a damaged logbook be mended?** An impossible time that's typed into it is believed, and can't be beaten. One entry that can't be read hides every best time, and nothing says so. The page could drop just the bad entries.
+- **Should a date up to 1970-01-01 name a map?** Each gives the same stream as an uncharted number, so 1969-12-31 is number 1. Only a typed address leads there, and the page could refuse it.
+- **Should every map have to need its gates?** That's only the builder's aim, as is a par of 24 or more on a daily or uncharted map. It settles for the best of 40 drafts, and to insist would change any map that falls short.
+
 ## How to play
 
 - **Drag from the surveyor, or tap a ringed spot.** Each hop takes a minute. A tap two hops away takes both. The letters round S hop too, and "How to play" lists the other keys.
@@ -49,9 +58,9 @@ The claims are in site/src: in rules/, maps/ and outing.stet. They're about call
 - Entering a trip in the logbook changes no other map's score. It changes that map's only if the trip is finished, and then to its minutes and the map's par. After a finish, the best time is no slower than that trip. The compiler checks that the page records a score in no other way.
 - Recording a score never loses a best time, or makes one worse.
 - No two maps have the same name, in an address or in the logbook.
-- A score's stars are as "How to play" gives them above.
+- A score's stars are as "How to play" gives them above, and counting them never panics, whatever was saved.
 
-Those stop at the browser's storage. That each finish is entered and saved is only tested, and a logbook that has been edited by hand is believed.
+Those stop at the browser's storage. That each finish is entered and saved, and that the page never replaces the whole logbook, is only tested. A logbook that has been edited by hand is believed.
 
 ### Checked as it runs
 
@@ -67,14 +76,14 @@ A slip in one of these would be a panic. That none happens is only tested.
 - That a map has as many gates and markers as it should.
 - That a map can't be finished without flipping a gate. It's tested for the nine surveys and twenty uncharted maps, and for the rest it's only the builder's aim.
 - That each stone is laid in its own channel, and each gate's deck on its own gate.
-- That Undo brings back each earlier route in turn.
+- That Undo brings back each earlier route in turn. It remembers the last 1,000.
 - The gestures and keys, and all that the page draws and says. The page tests compare the first survey, and the second, where one gate feeds another, with answers that were worked out by hand. On the largest survey, a daily map and an uncharted one, they play the quickest trip, and compare the stones with the rules after each flip.
 
 Nobody has listened to the sound, or tried the page with a screen reader.
 
 ## The code
 
-In site/src, rules/ has the water, the trip, the solver and the score, and maps/ builds the maps. outing.stet ties a map to the trip across it. None of those has vars or views. game.stet holds the game in progress, picture/ draws the map, and the rest is the bars and dialogs round it.
+In site/src, rules/ has the water, the trip, the solver and the score, and maps/ builds the maps. outing.stet ties a map to the trip across it. None of those has vars or views. game.stet holds the game in progress, notebook.stet keeps its route in the browser, picture/ draws the map, and the rest is the bars and dialogs round it.
 
 The page uses Stet's look, icons, dialogs, toasts, shortcuts and extra/undo. It leaves these parts:
 
