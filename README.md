@@ -15,8 +15,6 @@ The spec is silent on these.
 
 - **Should a touch screen have a way to look without hopping?** A tap previews a gate only if she can't hop there, and a stone's height shows only when a hop is refused. A long press could do both, but a tap would then have to hop when the finger lifts.
 - **Should a damaged logbook be mended?** An impossible time that's typed into it is believed, and can't be beaten. One entry that can't be read hides every best time, and nothing says so. The page could drop just the bad entries.
-- **Should a date up to 1970-01-01 name a map?** Each gives the same stream as an uncharted number, so 1969-12-31 is number 1. Only a typed address leads there, and the page could refuse it.
-- **Should every map have to need its gates?** That's only the builder's aim, as is a par of 24 or more on a daily or uncharted map. It settles for the best of 40 drafts, and to insist would change any map that falls short.
 
 ## How to play
 
@@ -29,6 +27,8 @@ The spec is silent on these.
 ## The rules
 
 The glacier gives one more unit of water each minute, and the whole stream feels that at once. An open fork halves its water, with any odd unit going to the stream's left, and a gate sends all of it one way. A stone is under water once its channel carries as many units as the stone is high. Gravel and gates stay dry until the melt, at the slider's end, which covers them all. She can't stand and wait.
+
+A shared address must keep its map. So needing the gates, and a par of 24 or more on a daily or uncharted map, are only the builder's aims, and it settles for the best of 40 drafts. A date up to 1970-01-01 repeats an uncharted map.
 
 ### Proved
 
