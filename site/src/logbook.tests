@@ -1,5 +1,6 @@
-import test_tabs { BrowserTab, css, open_blank_tab }
-import ./first_ford { finish, quickest }
+import json
+import test_tabs { BrowserTab, css, open_blank_tab, wait }
+import ./first_ford { choose, finish, quickest }
 
 with test_tabs
 
@@ -45,4 +46,98 @@ test "a time that's under its par isn't believed, so a real one replaces it" {
   finish(tab, [21, 15] + quickest)
   tab.click("Try again")
   expect records(tab)[0] == (2, "14 min")
+}
+
+const unreadable: List<Text> = [
+  `null`,
+  `7`,
+  `"\ud800"`,
+  `[12,12]`,
+  `{"par":12}`,
+  `{"minutes":"x","par":12}`,
+  `{"minutes":12.5,"par":12}`,
+  `{"minutes":1e999,"par":12}`,
+  `{"minutes":9223372036854775808,"par":12}`,
+  `{"minutes":12,"minutes":13,"par":12}`,
+  "[".repeat(200) + "]".repeat(200),
+]
+
+// With so few, entries often name the same map, and fall on either side of each limit.
+type Name = milkwater | driftwood | atlantis
+type Small = Int where -1 <= it <= 4
+type Written = score(minutes: Small, par: Small) | junk(which: u8)
+
+fn Written.json(self) -> Text {
+  match self {
+    :score(minutes, par) => json.fill(`{"minutes": ?, "par": ?}`, minutes, par)
+    :junk(which) => unreadable[which % unreadable.size]
+  }
+}
+
+fn Written.good_minutes(self) -> Int? {
+  if self is :score(minutes, par) and par >= 1 and minutes >= par { minutes } else { none }
+}
+
+fn expect_just_the_good_to_last(entries: [(Name, Written)]) {
+  members = entries.map(((name, written)) => "\"{name.name}\":{written.json()}")
+  tab = open_with(`{"best":{` + members.join(",") + `}}`)
+  is_sound = entries.all(((_, written)) => written.good_minutes() is not none)
+  expect warnings(tab) == if is_sound { 0 } else { 1 }
+
+  finish(tab, quickest)
+  tab.reload()
+  expect warnings(tab) == 0
+  saved = json.parse(tab.stored(:local, "logbook") else "")
+  expect saved.at("best").at("first-ford").at("minutes").int() == 12
+  for map in Name.all {
+    times = entries.filter(entry => entry.0 == map).filter_map(entry => entry.1.good_minutes())
+    expect saved.at("best").at(map.name).at("minutes").opt_int() == times.min()
+  }
+}
+
+test "whatever the entries, the page warns of the bad, and a finish keeps just the good" (
+  entries: List<(Name, Written)>,
+) {
+  set_time_limit(120s)
+  expect_just_the_good_to_last(entries)
+}
+
+test "a good time outlasts each kind of unreadable entry, even one for its own map" {
+  set_time_limit(120s)
+  junk = Written.junk(u8(each(0..unreadable.size)))
+  expect_just_the_good_to_last([(:driftwood, junk), (:milkwater, :score(1, 1)), (:milkwater, junk)])
+}
+
+test "the page warns of a logbook that can't be read at all, and not of an empty one" {
+  (logbook, expected) = each(
+    (`[oops`, 1),
+    ("", 1),
+    (`null`, 1),
+    (`[]`, 1),
+    (`{"best":7}`, 1),
+    (`{}`, 0),
+    (`{"best":null}`, 0),
+  )
+  expect warnings(open_with(logbook)) == expected
+}
+
+test "the warning comes once for each load, even if the damage is done while the page is open" {
+  tab = open_with(`{"best":{}}`)
+  tab.store(:local, "logbook", `{"best":{"milkwater":7}}`)
+  expect warnings(tab) == 1
+  wait(10s)
+  choose(tab, "Plover Flats")
+  for logbook in [`{"best":{}}`, `[oops`] { tab.store(:local, "logbook", logbook) }
+  expect warnings(tab) == 0
+  tab.reload()
+  expect warnings(tab) == 1
+}
+
+test "the bad entries stay until a finish, which drops them even if it's no best time" {
+  first_ford = `"first-ford":{"minutes":3,"par":3}`
+  damaged = `{"best":{"milkwater":{"minutes":5,"par":0},` + first_ford + `}}`
+  tab = open_with(damaged)
+  expect warnings(tab) == 1 and tab.stored(:local, "logbook") == damaged
+  finish(tab, quickest)
+  expect tab.stored(:local, "logbook") == `{"best":{` + first_ford + `}}`
 }
