@@ -14,7 +14,6 @@ It's written in Stet, whose pages are experimental. It has only been tried in Ch
 The spec is silent on these.
 
 - **Should a touch screen have a way to look without hopping?** A tap previews a gate only if she can't hop there, and a stone's height shows only when a hop is refused. A long press could do both, but a tap would then have to hop when the finger lifts.
-- **Should a damaged logbook be mended?** An impossible time that's typed into it is believed, and can't be beaten. One entry that can't be read hides every best time, and nothing says so. The page could drop just the bad entries.
 
 ## How to play
 
@@ -23,6 +22,7 @@ The spec is silent on these.
 - **The slider** shows the water at any minute of the route, and forecasts it beyond. A hop from an earlier minute replaces the rest of the route, and Undo brings that back.
 - **Par** is the quickest trip. It earns three stars, up to four minutes more earns two, and any other finish earns one. Hints are free.
 - **Maps** has nine surveys, one for each day, and any number of uncharted ones. The address names the map, so it can be shared. The browser keeps your best times, and each map opens with its route as you left it, finished or not. Undo then takes that route back a hop at a time, but has forgotten any that it replaced. If two tabs play one map, the route that changed last is kept.
+- **A saved best time is bad** if it can't be read, its par is under 1, or its minutes are under its own par. It counts for nothing, and the others count as usual. While any is bad, or the logbook can't be read at all, the page says so once per load. The next finish is saved with all the good ones and none of the bad. If a map is listed twice, its quickest good time counts.
 
 ## The rules
 
@@ -57,10 +57,13 @@ The claims are in site/src: in rules/, maps/ and outing.stet. They're about call
 **Best times**
 - Entering a trip in the logbook changes no other map's score. It changes that map's only if the trip is finished, and then to its minutes and the map's par. After a finish, the best time is no slower than that trip. The compiler checks that the page records a score in no other way.
 - Recording a score never loses a best time, or makes one worse.
+- Of the entries found in a saved logbook, each map gets its quickest good one, whatever the others hold, or no best time if it has none. The logbook is marked for a warning just when one of them is bad. Finding the entries in the saved text, and giving the warning, are only tested.
 - No two maps have the same name, in an address or in the logbook.
 - A score's stars are as "How to play" gives them above, and counting them never panics, whatever was saved.
 
-Those stop at the browser's storage. That each finish is entered and saved, and that the page never replaces the whole logbook, is only tested. A logbook that has been edited by hand is believed.
+Those stop at the browser's storage. That each finish is entered and saved, and that a save keeps every good time, is only tested.
+
+Any edit by hand that doesn't make an entry bad is believed. An entry's par isn't compared with its map's, so 3 minutes against a par of 3 stands on First Ford, and can't be beaten. An edit that leaves the logbook no longer JSON, such as a missing quote, makes all of it unreadable. The next finish then starts a new one, and the old text is set aside under the key `logbook.unread`.
 
 ### Checked as it runs
 

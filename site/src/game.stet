@@ -1,4 +1,5 @@
 // The game in progress, and everything that the player can do to it.
+import json
 import router
 import storage
 import widgets/toasts
@@ -13,8 +14,18 @@ import ./rules/water { Minute }
 import ./sound { Cue }
 
 const playback_minute = 400ms
+const logbook_key = "logbook"
 
-live logbook = storage.slot("logbook", Logbook())
+live logbook = storage.slot(logbook_key, Logbook(), from_text: Logbook.from_text)
+var has_warned_of_damage = false
+
+task warn_of_damage {
+  run while @logbook.is_unreadable or @logbook.value.had_bad_entries
+
+  if @has_warned_of_damage { return }
+  @has_warned_of_damage = true
+  toasts.show("Some saved best times couldn’t be read.", kind: :warning)
+}
 
 live linked_slug = router.query("map")
 
@@ -93,7 +104,14 @@ action arrive() {
   restart if running
 
   finished = @outing
-  @logbook.change(it => finished.enter_in(edit it))
+  latest = @logbook.change(it => {
+    finished.enter_in(edit it)
+    it
+  })
+
+  // The slot saves nothing unless this was a best time, and the bad entries have to go either way.
+  // If they can't, no time is lost, and the next load warns of them again.
+  if latest.had_bad_entries { _ = Storage.set(:local, logbook_key, json.encode(latest)) }
 
   // Her last hop plays out first, and the player may undo it meanwhile.
   await sleep(600ms)

@@ -1,6 +1,7 @@
 import json
 import test_tabs { BrowserTab, css, open_blank_tab, wait }
 import ./first_ford { choose, finish, quickest }
+import ./rules/score { Logbook }
 
 with test_tabs
 
@@ -78,34 +79,32 @@ fn Written.good_minutes(self) -> Int? {
   if self is :score(minutes, par) and par >= 1 and minutes >= par { minutes } else { none }
 }
 
-fn expect_just_the_good_to_last(entries: [(Name, Written)]) {
+fn logbook_of(entries: [(Name, Written)]) -> Text {
   members = entries.map(((name, written)) => "\"{name.name}\":{written.json()}")
-  tab = open_with(`{"best":{` + members.join(",") + `}}`)
-  is_sound = entries.all(((_, written)) => written.good_minutes() is not none)
-  expect warnings(tab) == if is_sound { 0 } else { 1 }
+  `{"best":{` + members.join(",") + `}}`
+}
 
-  finish(tab, quickest)
-  tab.reload()
-  expect warnings(tab) == 0
-  saved = json.parse(tab.stored(:local, "logbook") else "")
-  expect saved.at("best").at("first-ford").at("minutes").int() == 12
+test "whatever the entries, the bad are noticed, and just the good are saved again" (
+  entries: List<(Name, Written)>,
+) {
+  logbook = Logbook.from_text(logbook_of(entries)) else panic("it can't be read at all")
+  expect logbook.had_bad_entries == entries.any(entry => entry.1.good_minutes() is none)
+
+  saved = json.encode(logbook)
+  expect Logbook.from_text(saved)?.had_bad_entries == false
   for map in Name.all {
     times = entries.filter(entry => entry.0 == map).filter_map(entry => entry.1.good_minutes())
-    expect saved.at("best").at(map.name).at("minutes").opt_int() == times.min()
+    expect json.parse(saved).at("best").at(map.name).at("minutes").opt_int() == times.min()
   }
 }
 
-test "whatever the entries, the page warns of the bad, and a finish keeps just the good" (
-  entries: List<(Name, Written)>,
-) {
-  set_time_limit(120s)
-  expect_just_the_good_to_last(entries)
-}
-
-test "a good time outlasts each kind of unreadable entry, even one for its own map" {
-  set_time_limit(120s)
-  junk = Written.junk(u8(each(0..unreadable.size)))
-  expect_just_the_good_to_last([(:driftwood, junk), (:milkwater, :score(1, 1)), (:milkwater, junk)])
+test "a good time outlasts every kind of unreadable entry, even for its own map" {
+  junk = List.filled_by(unreadable.size, which => (Name.milkwater, Written.junk(u8(which))))
+  tab = open_with(logbook_of(junk + [(Name.milkwater, Written.score(1, 1))] + junk))
+  expect warnings(tab) == 1
+  finish(tab, quickest)
+  expect tab.stored(:local, "logbook")
+    == `{"best":{"milkwater":{"minutes":1,"par":1},"first-ford":{"minutes":12,"par":12}}}`
 }
 
 test "the page warns of a logbook that can't be read at all, and not of an empty one" {
@@ -140,4 +139,18 @@ test "the bad entries stay until a finish, which drops them even if it's no best
   expect warnings(tab) == 1 and tab.stored(:local, "logbook") == damaged
   finish(tab, quickest)
   expect tab.stored(:local, "logbook") == `{"best":{` + first_ford + `}}`
+}
+
+test "dropping the bad entries keeps a time that another tab has just saved" {
+  first_ford = `"first-ford":{"minutes":12,"par":12}`
+  both = first_ford + `,"plover-flats":{"minutes":18,"par":18}`
+  tab = open_with(`{"best":{"milkwater":7,` + first_ford + `}}`)
+  tab.store(
+    :local,
+    "logbook",
+    `{"best":{` + each(`"milkwater":7,`, "") + both + `}}`,
+    is_heard: false,
+  )
+  finish(tab, quickest)
+  expect tab.stored(:local, "logbook") == `{"best":{` + both + `}}`
 }

@@ -68,6 +68,7 @@ test "a logbook that can't be read doesn't stop the game" {
   tab.visit("/")
   finish(tab, quickest)
   expect tab.count(css("#map-title .earned")) == 3
+  expect tab.stored(:local, "logbook.unread") == "[oops"
 }
 
 test "the page builds the largest survey just as the atlas's tests do" {
