@@ -1,5 +1,5 @@
-import test_tabs { BrowserTab, css, open_blank_tab, wait }
-import ./first_ford { center, hop, spot, spots_with, tally }
+import test_tabs { BrowserTab, css, open_blank_tab, open_tab, wait }
+import ./first_ford { center, choose, hop, message, spot, spots_with, tally }
 
 with test_tabs
 
@@ -16,6 +16,10 @@ fn land(tab: BrowserTab, number: Int) {
   tab.finger_down(css("#map"), center(tab, number).0, center(tab, number).1)
 }
 
+fn slide(tab: BrowserTab, number: Int) {
+  tab.finger_move(css("#map"), center(tab, number).0, center(tab, number).1)
+}
+
 fn hold(tab: BrowserTab, number: Int) {
   land(tab, number)
   wait(1s)
@@ -25,6 +29,10 @@ fn hold(tab: BrowserTab, number: Int) {
 fn preview(tab: BrowserTab) -> Text {
   spots_with(tab, ".gain").map(number => "{number}:{tab.texts(spot(number, ".gain"))[0]}").join(" ")
 }
+
+fn caption(tab: BrowserTab) -> Text { tab.texts(css(".caption")).join("") }
+fn explanation(tab: BrowserTab) -> List<Text> { tab.texts(css(".caption, .gain")) }
+fn route(tab: BrowserTab) -> Text { tab.stored(:local, "route/first-ford") else "[15]" }
 
 const preview_at_2 = "13:+19 14:−19 18:+19 20:−8 21:−5"
 
@@ -37,4 +45,181 @@ test "a finger that's held on the gate previews it, and a tap then takes her the
   expect tally(tab) == ["2", "1/2"] and preview(tab) == preview_at_2
   tab.tap(spot(11, ".wheel"))
   expect tally(tab) == ["3", "1/2"] and preview(tab) == ""
+}
+
+test "a held finger shows what a mouse does, on any spot at any minute, and changes nothing" {
+  set_time_limit(180s)
+  (phone, desk) = (open_phone(), open_tab("/", browser: "desk"))
+  (minute, here) = each(("0", 15), ("2", 7), ("9", 7))
+  for tab in [phone, desk] {
+    hop(tab, [16, 7])
+    tab.type("Time", minute)
+  }
+
+  for number in 0..phone.count(css(".spot")) {
+    if number == here { continue }
+    desk.point_at(css("#map"), center(desk, number).0, center(desk, number).1)
+    hold(phone, number)
+    expect explanation(phone) == explanation(desk)
+    phone.finger_up()
+    expect explanation(phone) == explanation(desk) and message(phone) == message(desk)
+    expect route(phone) == "[15,16,7]" and phone.value("Time") == minute
+  }
+
+  phone.tap("Undo")
+  expect route(phone) == "[15,16]"
+}
+
+test "a finger that's looking slides on to look at a stone, and lifts without a hop" {
+  tab = open_phone()
+  hop(tab, [16, 7])
+  hold(tab, 11)
+  slide(tab, 10)
+  tab.finger_up()
+  expect preview(tab) == "" and route(tab) == "[15,16,7]"
+  expect caption(tab) == "Stone, dry for 7 more minutes. The water is at 2, and covers it at 4."
+  tab.tap("Undo")
+  expect route(tab) == "[15,16]" and tally(tab)[0] == "1"
+}
+
+test "a look is at the slider's minute, and keeps the rest of the route" {
+  tab = open_phone()
+  hop(tab, [16, 7])
+  tab.type("Time", "0")
+  hold(tab, 16)
+  tab.finger_up()
+  expect caption(tab) == "Stone, dry for 9 more minutes. The water is at 1, and covers it at 4."
+  expect tab.value("Time") == "0" and tab.count(css(".hop")) == 2
+  tab.type("Time", "2")
+  expect caption(tab) == "Stone, dry for 7 more minutes. The water is at 2, and covers it at 4."
+}
+
+test "a touch that begins on the surveyor is a drag, however long it rests" {
+  tab = open_phone()
+  tab.finger_down(css("#map"), center(tab, 15).0, center(tab, 15).1 - each(0.0, 42.0))
+  wait(2s)
+  slide(tab, 16)
+  wait(2s)
+  slide(tab, 7)
+  expect route(tab) == "[15,16,7]" and tally(tab)[0] == "2"
+}
+
+test "a finger that slides off a spot at once traces from that spot, even after a pause" {
+  tab = open_phone()
+  land(tab, 16)
+  expect route(tab) == "[15]"
+  if each(false, true) {
+    tab.finger_move(css("#map"), center(tab, 16).0 - 45.0, center(tab, 16).1 - 20.0)
+    expect route(tab) == "[15,16]"
+    wait(1s)
+  }
+
+  slide(tab, 7)
+  tab.finger_up()
+  expect route(tab) == "[15,16,7]" and tally(tab)[0] == "2"
+}
+
+test "a touch that's interrupted does nothing, then or later" {
+  tab = open_phone()
+  land(tab, 16)
+  wait(200ms)
+  tab.cancel_touch()
+  wait(1s)
+  expect route(tab) == "[15]" and tally(tab)[0] == "0" and caption(tab) == ""
+}
+
+test "half a second parts a tap from a look, wherever on a spot the finger lands and wobbles" {
+  set_time_limit(120s)
+  tab = open_phone()
+  hop(tab, [16, 7])
+
+  // An earlier touch doesn't shorten this one's half second.
+  land(tab, 10)
+  wait(200ms)
+  tab.cancel_touch()
+
+  // The gate's deck reaches beyond the circle that every spot has.
+  (x, y) = center(tab, 11)
+  (from, to) = each((0.0, 30.0), (38.0, 43.0))
+  (time, expected) = each((450ms, ("[15,16,7,11]", "")), (550ms, ("[15,16,7]", preview_at_2)))
+  tab.finger_down(css("#map"), x + from, y)
+  tab.finger_move(css("#map"), x + to, y)
+  wait(time)
+  expect route(tab) == "[15,16,7]"
+  tab.finger_up()
+  expect route(tab) == expected.0 and preview(tab) == expected.1
+}
+
+test "a finger that's held on the tent is looking, even while she's in camp" {
+  tab = open_phone()
+  tab.type("Time", "5")
+  tent = tab.bounding_box(css("#tent"))
+  (x, y) = (tent.x + tent.width / 2.0, tent.y + tent.height / 2.0)
+  tab.finger_down(css("main"), x, y)
+  tab.finger_move(css("main"), x, y + 14.0)
+  wait(1s)
+  slide(tab, 16)
+  tab.finger_up()
+  expect route(tab) == "[15]" and tab.value("Time") == "5" and caption(tab).starts_with("Stone")
+}
+
+type Ending = touch_on_land | touch_on_spot | hop | undo | other_map
+
+test "what was shown stays until the map is touched, the route changes or another map opens" {
+  set_time_limit(120s)
+  tab = open_phone()
+  hop(tab, [16, 7])
+  hold(tab, 11)
+  tab.finger_up()
+  tab.tap("Hint")
+  wait(5s)
+  expect preview(tab) == preview_at_2 and caption(tab).starts_with("Sluice gate.")
+  match Ending.all[each(0..Ending.all.size)] {
+    :touch_on_land => tab.finger_down(css("#map"), 10.0, 150.0)
+    :touch_on_spot => land(tab, 10)
+    :hop => tab.press("q")
+    :undo => tab.press("ctrl+z")
+    :other_map => choose(tab, "Plover Flats")
+  }
+
+  expect explanation(tab) == []
+}
+
+test "a second finger changes nothing for one that's about to tap, or is looking" {
+  set_time_limit(120s)
+  tab = open_phone()
+  hop(tab, [16, 7])
+  (time, shown, ending) = each((100ms, "", "[15,16,7,11]"), (1s, preview_at_2, "[15,16,7]"))
+  land(tab, 11)
+  wait(time)
+  for (x, y) in [center(tab, 10), center(tab, 7), (10.0, 150.0)] {
+    tab.finger_down(css("#map"), x, y, finger: 2)
+    tab.finger_move(css("#map"), center(tab, 16).0, center(tab, 16).1, finger: 2)
+    tab.finger_up(finger: 2)
+    expect preview(tab) == shown and route(tab) == "[15,16,7]"
+  }
+
+  tab.finger_up()
+  expect preview(tab) == shown and route(tab) == ending
+}
+
+test "a touch that outlasts its map neither hops nor looks on the next" {
+  tab = open_phone()
+  choose(tab, "Plover Flats")
+  land(tab, 16)
+  tab.back()
+  wait(each(100ms, 1s))
+  tab.finger_up()
+  expect tally(tab) == ["0", "0/2"] and caption(tab) == ""
+}
+
+test "the mouse and the keys take over from a finger's look, and a mouse still hops as it presses" {
+  tab = open_tab("/")
+  hold(tab, 11)
+  tab.finger_up()
+  if each(false, true) { tab.press("s") } else { tab.hover(spot(13)) }
+  expect explanation(tab) == ["Stone, under water. The water is at 5, and covers it at 1."]
+  tab.hover(spot(16))
+  tab.pointer_down()
+  expect route(tab) == "[15,16]"
 }
