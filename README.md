@@ -9,16 +9,12 @@ It's written in Stet, whose pages are experimental. It has only been tried in Ch
     stet prove
     stet release        # writes the site to site/dist
 
-## Open questions
-
-The spec is silent on these.
-
-- **Should a touch screen have a way to look without hopping?** A tap previews a gate only if she can't hop there, and a stone's height shows only when a hop is refused. A long press could do both, but a tap would then have to hop when the finger lifts.
-
 ## How to play
 
 - **Drag from the surveyor, or tap a ringed spot.** Each hop takes a minute. A tap two hops away takes both. The letters round S hop too, and "How to play" lists the other keys.
 - **A stone's number** is how many more minutes it stays dry if no gate is flipped. The slanted numbers are units of water. Point at a gate to see the minutes that each stone would gain or lose, or at a stone to see how high it is. From the keyboard, G goes round the gates and S round the stones.
+- **Hold a finger on a spot for half a second to look,** as a mouse does by pointing. It may wobble, or slide on to other spots, and lifting it never hops. Looking never changes the route, the slider's minute or what Undo does next. What it showed stays, and follows the slider, until the map is next touched, the route changes or another map opens, or the mouse or a key turns to another spot.
+- **A finger that lifts sooner** is a tap, and hops then. One that slides off its spot sooner is a drag from that spot, and one that's interrupted does nothing. A touch that begins on the surveyor, or the spot under her, is always a drag, and a drag may pause. A second finger is ignored.
 - **The slider** shows the water at any minute of the route, and forecasts it beyond. A hop from an earlier minute replaces the rest of the route, and Undo brings that back.
 - **Par** is the quickest trip. It earns three stars, up to four minutes more earns two, and any other finish earns one. Hints are free.
 - **Maps** has nine surveys, one for each day, and any number of uncharted ones. The address names the map, so it can be shared. The browser keeps your best times, and each map opens with its route as you left it, finished or not. Undo then takes that route back a hop at a time, but has forgotten any that it replaced. If two tabs play one map, the route that changed last is kept.
@@ -80,6 +76,7 @@ A slip in one of these would be a panic. That none happens is only tested.
 - That a map can't be finished without flipping a gate. It's tested for the nine surveys and twenty uncharted maps, and for the rest it's only the builder's aim.
 - That each stone is laid in its own channel, and each gate's deck on its own gate.
 - That Undo brings back each earlier route in turn. It remembers the last 1,000.
+- That looking changes nothing, and shows what a mouse does. It's tried on each spot of the first survey, with the slider before, at and beyond the route's end.
 - The gestures and keys, and all that the page draws and says. The page tests compare the first survey, and the second, where one gate feeds another, with answers that were worked out by hand. On the largest survey, a daily map and an uncharted one, they play the quickest trip, and compare the stones with the rules after each flip.
 
 Nobody has listened to the sound, or tried the page with a screen reader.

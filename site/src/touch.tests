@@ -223,3 +223,17 @@ test "the mouse and the keys take over from a finger's look, and a mouse still h
   tab.pointer_down()
   expect route(tab) == "[15,16]"
 }
+
+test "a drag leaves no preview behind, whether it began on her, the tent or a stone" {
+  tab = open_phone()
+  start = tab.bounding_box(each(spot(15, ".target"), css("#tent"), spot(21, ".target")))
+  tab.finger_down(css("main"), start.x + start.width / 2.0, start.y + start.height / 2.0)
+  for (x, y) in [(10.0, 600.0), (420.0, 600.0), (420.0, center(tab, 11).1)] {
+    tab.finger_move(css("#map"), x, y)
+  }
+
+  slide(tab, 11)
+  expect preview(tab) != ""
+  tab.finger_up()
+  expect preview(tab) == ""
+}

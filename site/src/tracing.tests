@@ -189,7 +189,8 @@ test "a second finger that lands on a stone doesn't take her there" {
 test "wherever a second finger comes and goes, the route is what the first one traces" {
   set_time_limit(120s)
   tab = open_tab("/")
-  tab.finger_down(css("#map"), center(tab, 16).0, center(tab, 16).1)
+  tab.finger_down(css("#map"), center(tab, 15).0, center(tab, 15).1)
+  tab.finger_move(css("#map"), center(tab, 16).0, center(tab, 16).1)
   for number in 0..tab.count(css(".spot")) {
     (x, y) = center(tab, number)
     tab.finger_down(css("#map"), x + 10.0, y, finger: 2)
@@ -217,7 +218,8 @@ test "a touch that the score interrupts doesn't shut out the next finger" {
   set_time_limit(120s)
   tab = open_tab("/")
   hop(tab, quickest[..quickest.size - 1])
-  tab.finger_down(css("#map"), center(tab, 15).0, center(tab, 15).1)
+  tab.finger_down(css("#map"), center(tab, 21).0, center(tab, 21).1)
+  tab.finger_move(css("#map"), center(tab, 15).0, center(tab, 15).1)
   wait(1s)
   tab.finger_up()
   tab.tap("Try again")

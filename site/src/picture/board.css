@@ -1,4 +1,11 @@
-.board { position: relative; overflow: hidden; user-select: none; }
+.board {
+  position: relative;
+  overflow: hidden;
+  -webkit-user-select: none;
+  user-select: none;
+  -webkit-touch-callout: none;
+}
+
 .board > :global(svg) { position: absolute; inset: 0; width: 100%; height: 100%; }
 
 /* On a layer of its own, the water can move without the land being painted again. */
@@ -39,7 +46,12 @@
   pointer-events: none;
 }
 
-/* A finger leaves the focus on a spot, and the caption would then stay over a small screen's map. */
+/* On an upright map, a finger's caption lies over the glacier, where there are no stones to hide. */
+@media (orientation: portrait) {
+  .caption.held { inset: 0 0 auto; max-width: none; padding-block: 0.15rem; border-radius: 0; }
+}
+
+/* A tap leaves the focus on a spot, and the caption would then stay over a small screen's map. */
 @media (hover: none) {
-  .caption { display: none; }
+  .caption:not(.held) { display: none; }
 }

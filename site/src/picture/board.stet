@@ -11,7 +11,8 @@ import ./spots { SpotFigure }
 import ./watch
 
 pub view Board() {
-  <div class="board">
+  // If the svg heard presses itself, it would capture the pointer, and the spots couldn't.
+  <div class="board" on.pointerdown={gestures.press_map(event)} on.contextmenu={gestures.refuse_menu(event)}>
     <Land valley={game.valley} chart={layout.chart}/>
     <svg
       id="map"
@@ -20,7 +21,7 @@ pub view Board() {
       aria-label="The stream"
       on.pointermove={gestures.move(event)}
       on.pointerup={gestures.release(event)}
-      on.pointercancel={gestures.release(event)}
+      on.pointercancel={gestures.cancel(event)}
     >
       <Trails valley={game.valley} chart={layout.chart}/>
       <Channels stream={game.valley.stream} chart={layout.chart} flow={game.scene.flow()}/>
@@ -33,6 +34,7 @@ pub view Board() {
         transform={layout.tent.translate()}
         on.pointerdown={gestures.press(event, game.valley.camp)}
         on.pointermove={}
+        on.pointerleave={watch.turn_to(none)}
       >
         <Tent/>
       </g>
@@ -40,20 +42,21 @@ pub view Board() {
       <Handle spot={game.scene.trip.here()}/>
     </svg>
     if watch.spot is some(spot) and game.valley.spots[spot].footing is not :gravel {
-      <p class="caption" aria-hidden="true">{narration.describe_spot(game.scene, spot)}</p>
+      <p class="caption" class.held={watch.is_held} aria-hidden="true">{narration.describe_spot(game.scene, spot)}</p>
     }
   </div>
 }
 
-// She's taller than her spot's target, so this takes presses on the rest of her. Her drawing can't,
-// since it lags behind a hop and would take those meant for the spot that she has left.
+// She's taller than her spot's target, and the tent may cover that, so this takes presses on her.
+// Her drawing can't, since it lags behind a hop and would take those meant for her last spot.
 view Handle(spot: Size) {
   <path
     class="target"
-    d="M -17 -49 H 17 V -20 H -17 Z"
+    d="M -17 -49 H 17 V 8 H -17 Z"
     transform={layout.position(spot).translate()}
-    on.pointerdown={gestures.press(event, spot)}
+    on.pointerdown={gestures.press(event, spot, is_on_her: true)}
     on.pointermove={}
+    on.pointerleave={watch.turn_to(none)}
   />
 }
 
@@ -75,12 +78,12 @@ view SpotButton(spot: Size) {
     on.keydown.space.prevent={game.go_to(spot)}
     on.focus={watch.turn_to(spot)}
     on.blur={watch.turn_to(none)}
-    on.pointerenter={watch.turn_to(spot)}
+    on.pointerenter={if not event.touch { watch.turn_to(spot) }}
     on.pointerleave={watch.turn_to(none)}
-    on.pointerdown={gestures.press(event, spot)}
+    on.pointerdown={gestures.press(event, spot, is_on_her: spot == game.scene.trip.here())}
     on.pointermove={}
   >
-    <circle class="target" r="34"/>
+    <circle class="target" r={gestures.target_radius}/>
     if @is_open {
       <circle class="ring" class.hinted={game.hinted_spot == spot} r="26"/>
     }

@@ -5,6 +5,9 @@ import ../rules/valley { Footing }
 
 var latest: Size? = none
 
+// A hand hides the map, so a spot that a finger has looked at is held after the finger lifts.
+pub var is_held = false
+
 pub live spot = if @latest is some(at)
     and at < game.valley.spots.size
     and at != game.scene.trip.here() {
@@ -15,7 +18,27 @@ pub live spot = if @latest is some(at)
 
 pub live gate = if @spot is some(at) { game.valley.spots[at].gate() } else { none }
 
-pub fn turn_to(wanted: Size?) { @latest = wanted }
+pub fn turn_to(wanted: Size?) {
+  if @is_held and (wanted is none or wanted == @latest) { return }
+  @latest = wanted
+  @is_held = false
+}
+
+pub fn hold(wanted: Size) {
+  @latest = wanted
+  @is_held = true
+}
+
+pub fn let_go() {
+  if @is_held { @latest = none }
+  @is_held = false
+}
+
+task end_hold {
+  restart on game.map, game.trip.route
+
+  let_go()
+}
 
 // Moves the focus to the next spot of a kind, going downstream and then round again.
 pub fn focus_next(is_wanted: fn(Footing) -> Bool) {
