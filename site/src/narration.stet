@@ -66,7 +66,7 @@ pub fn tip(trip: Trip) -> Str? {
   if trip.minutes() == 0 or trip.is_home() or trip.is_stranded() { return none }
   if not trip.flips().is_empty() { return "Move the slider to see the flood at any minute." }
   if trip.neighbors().any(spot => trip.valley.spots[spot].gate() is not none) {
-    return "Land on the gate to send its water down the other branch."
+    return "Land on the gate to send its water down the other branch. To look first, point at it or hold a finger on it."
   }
 
   "A stone’s number is how many more minutes it stays dry."

@@ -237,3 +237,17 @@ test "a drag leaves no preview behind, whether it began on her, the tent or a st
   tab.finger_up()
   expect preview(tab) == ""
 }
+
+test "the tip beside the gate and the help both tell of holding, and the tip fits a phone" {
+  tab = open_phone()
+  hop(tab, [16, 7])
+  expect tab.has_text(css("#tip"), "hold a finger")
+  for (width, height) in [(844, 390), (768, 1024), (360, 640)] {
+    tab.resize(width, height)
+    (tip, room) = (tab.bounding_box(css("#tip")), tab.bounding_box(css("footer > p")))
+    expect tip.y + tip.height <= room.y + room.height + 1.0
+  }
+
+  tab.tap("How to play")
+  expect tab.has_text(css("dialog"), "hold a finger")
+}

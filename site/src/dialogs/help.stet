@@ -37,7 +37,7 @@ pub view Help(on.close) {
       </Entry>
       <Entry
         title="Landing on a gate flips it."
-        text="All its water takes the other branch, and the stones’ times change. Point at a gate to see how."
+        text="All its water takes the other branch, and the stones’ times change. To see how without hopping, point at a gate or hold a finger on it. That works on stones too."
       >
         <Gate downstream={0.0} open={-35.0} shut={35.0}/>
       </Entry>
