@@ -1,0 +1,30 @@
+import json
+import test_tabs { BoundingBox, BrowserTab, css, open_blank_tab }
+import ./maps/atlas { MapId, Survey }
+
+with test_tabs
+
+fn quickest_on(survey: Survey) -> List<Size> { MapId.survey(survey).build().best.route }
+
+fn open_traced(survey: Survey, route: List<Size>, window: (Int, Int) = (360, 640)) -> BrowserTab {
+  slug = MapId.survey(survey).slug()
+  tab = open_blank_tab()
+  tab.resize(window.0, window.1)
+  tab.set_reduced_motion(true)
+  tab.store(:local, "route/{slug}", json.encode(route))
+  tab.visit("/?map={slug}")
+  tab
+}
+
+fn overlaps(tab: BrowserTab, these: Str, those: Str) -> List<BoundingBox> {
+  others = tab.bounding_boxes(css(those))
+  tab.bounding_boxes(css(these)).filter(box => others.any(other => other.overlaps(box)))
+}
+
+test "on a phone, Last Light's par is clear of the melt" {
+  expect overlaps(open_traced(:last_light, quickest_on(:last_light)), ".par", ".deadline") == []
+}
+
+test "on a phone, no flag on Last Light's slider covers a gate's mark" {
+  expect overlaps(open_traced(:last_light, quickest_on(:last_light)), ".found", ".flipped") == []
+}
