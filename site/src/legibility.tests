@@ -28,3 +28,20 @@ test "on a phone, Last Light's par is clear of the melt" {
 test "on a phone, no flag on Last Light's slider covers a gate's mark" {
   expect overlaps(open_traced(:last_light, quickest_on(:last_light)), ".found", ".flipped") == []
 }
+
+const windows: List<(Int, Int)> = [(320, 568), (360, 640), (844, 390), (1280, 800)]
+
+test "the slider's par, gates and flags each have a row, so no route can make them collide" {
+  set_time_limit(120s)
+  survey = Survey.all[each(0..Survey.all.size)]
+  tab = open_traced(survey, quickest_on(survey))
+  for (width, height) in windows {
+    tab.resize(width, height)
+    for (upper, lower) in [
+      (".buttons, .tally", ".par"), (".par", ".deadline, .event"), (".flipped", ".found"),
+    ] {
+      bottom = tab.bounding_boxes(css(upper)).map(box => box.y + box.height)
+      expect tab.bounding_boxes(css(lower)).all(box => bottom.all(edge => edge <= box.y))
+    }
+  }
+}
