@@ -13,7 +13,7 @@
 
 .game {
   display: grid;
-  grid-template: auto minmax(11rem, 1fr) auto / minmax(0, 1fr);
+  grid-template: auto minmax(10rem, 1fr) auto / minmax(0, 1fr);
   height: 100dvh;
   background: var(--paper);
   color: var(--ink);

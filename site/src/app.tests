@@ -52,7 +52,7 @@ test "the keys do nothing while the help is open" {
 test "the page fits a phone either way up, and a long message doesn't move the map" {
   set_time_limit(120s)
   tab = open_tab("/")
-  (width, height) = each((360, 640), (844, 390))
+  (width, height) = each((360, 640), (844, 390), (640, 360))
   tab.resize(width, height)
   before = tab.bounding_box(css("#map"))
   hop(tab, [7, 11])

@@ -1,4 +1,4 @@
-.timeline { display: flex; grid-column: 1 / -1; align-items: center; }
+.timeline { display: flex; grid-column: 1 / -1; align-items: center; padding-top: 13px; }
 button { margin-inline-end: 1.25rem; border-radius: 50%; }
 
 .track { position: relative; flex: 1; height: 44px; }
@@ -6,19 +6,11 @@ button { margin-inline-end: 1.25rem; border-radius: 50%; }
 .track svg { top: 0; width: 100%; height: 34px; fill: #b4e1e1; border-bottom: 4px solid #55bac7; box-sizing: border-box; }
 .traced { top: 29px; height: 6px; background: var(--route); }
 
-.par {
-  top: 0;
-  height: 30px;
-  padding-left: 4px;
-  border-left: 1.5px dashed var(--ink);
-  font-size: 0.72rem;
-  line-height: 1.2;
-  white-space: nowrap;
-}
-
-.event { top: 7px; width: 11px; height: 22px; }
-.found { background: #e0257b; clip-path: polygon(0 0, 100% 24%, 18% 48%, 18% 100%, 0 100%); }
-.flipped { top: 12px; height: 11px; translate: -50%; border: 3px solid #55351f; border-radius: 50%; }
+/* Minutes are only a few pixels apart on a phone, so par, the gates and the flags each have a row. */
+.par { top: -13px; translate: -50%; font-size: 0.72rem; line-height: 12px; white-space: nowrap; }
+.par::after { content: ""; position: absolute; top: 100%; left: 50%; height: 31px; border-left: 1.5px dashed var(--ink); }
+.flipped { top: 0; width: 8px; height: 8px; translate: -50%; border: 2px solid #55351f; border-radius: 50%; }
+.found { top: 9px; width: 11px; height: 20px; background: #e0257b; clip-path: polygon(0 0, 100% 24%, 18% 48%, 18% 100%, 0 100%); }
 
 /* The thumb's middle stops half its width short of each end, so the slider overhangs by that. */
 input {
