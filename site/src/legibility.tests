@@ -45,3 +45,11 @@ test "the slider's par, gates and flags each have a row, so no route can make th
     }
   }
 }
+
+// The height of a line of 11-pixel text.
+const legible_height = 12.5
+
+test "on a phone, Last Light's units of water are large enough to read" {
+  tab = open_traced(:last_light, quickest_on(:last_light))
+  for box in tab.bounding_boxes(css(".units")) { expect box.height >= legible_height }
+}
