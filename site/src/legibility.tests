@@ -53,3 +53,20 @@ test "on a phone, Last Light's units of water are large enough to read" {
   tab = open_traced(:last_light, quickest_on(:last_light))
   for box in tab.bounding_boxes(css(".units")) { expect box.height >= legible_height }
 }
+
+test "on a phone, every survey's units are legible, and nothing lies over them" {
+  set_time_limit(120s)
+  survey = Survey.all[each(0..Survey.all.size)]
+  route = quickest_on(survey)
+  tab = open_traced(survey, route)
+  for minute in [0, route.size / 2, route.size - 1] {
+    tab.type("Time", "{minute}")
+    boxes = tab.bounding_boxes(css(".units"))
+    for box in boxes {
+      expect box.height >= legible_height and boxes.count(other => other.overlaps(box)) == 1
+    }
+
+    // Only invisible targets are drawn after them.
+    expect tab.count(css("#map > :is(.units, :has(.units)) ~ :not(.units, .target)")) == 0
+  }
+}
