@@ -1,7 +1,7 @@
 // The map, with its layers in order.
 import ../game
 import ../narration
-import ./channels { Channels }
+import ./channels { Channels, Gauges }
 import ./figures { Gain, Tent }
 import ./gestures
 import ./layout
@@ -11,6 +11,9 @@ import ./spots { SpotFigure }
 import ./watch
 
 pub view Board() {
+  // Nothing hides the units of water but a gate's preview, or the melt.
+  live are_units_on_top = watch.gate is none and not game.scene.is_flooded()
+
   // If the svg heard presses itself, it would capture the pointer, and the spots couldn't.
   <div class="board" on.pointerdown={gestures.press_map(event)} on.contextmenu={gestures.refuse_menu(event)}>
     <Land valley={game.valley} chart={layout.chart}/>
@@ -26,6 +29,7 @@ pub view Board() {
       <Trails valley={game.valley} chart={layout.chart}/>
       <Channels stream={game.valley.stream} chart={layout.chart} flow={game.scene.flow()}/>
       <Route trip={game.trip} chart={layout.chart} now={game.minute}/>
+      if not @are_units_on_top { <WaterUnits/> }
       for spot in 0..game.valley.spots.size { <SpotButton spot={spot}/> }
       <Flood chart={layout.chart} has_risen={game.scene.is_flooded()}/>
       <Glacier chart={layout.chart}/>
@@ -39,12 +43,17 @@ pub view Board() {
         <Tent/>
       </g>
       <Walker scene={game.scene} chart={layout.chart}/>
+      if @are_units_on_top { <WaterUnits/> }
       <Handle spot={game.scene.trip.here()}/>
     </svg>
     if watch.spot is some(spot) and game.valley.spots[spot].footing is not :gravel {
       <p class="caption" class.held={watch.is_held} aria-hidden="true">{narration.describe_spot(game.scene, spot)}</p>
     }
   </div>
+}
+
+view WaterUnits() {
+  <Gauges stream={game.valley.stream} chart={layout.chart} flow={game.scene.flow()}/>
 }
 
 // She's taller than her spot's target, and the tent may cover that, so this takes presses on her.

@@ -27,4 +27,9 @@ path {
   stroke-linejoin: round;
   paint-order: stroke;
   font: italic 600 13px var(--font-heading);
+  pointer-events: none;
+}
+
+@media (max-width: 760px), (max-height: 500px) {
+  .units { font: italic 700 1em var(--font-sans); stroke: #c8f1f1; }
 }

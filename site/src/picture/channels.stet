@@ -14,7 +14,7 @@ fn lay_courses(stream: Stream, chart: Chart) -> List<Course> {
     Course {
       channel: none,
       path: line_through(outflow),
-      label_at: chart.point(-0.55, chart.source),
+      label_at: chart.point(-0.5, chart.source),
     },
   ]
   for from, junction in stream.junctions {
@@ -56,11 +56,20 @@ pub view Channels(stream: Stream, chart: Chart, flow: List<Split>) {
   <g class="water"><Layer courses={@courses} flow={flow} scale={1.0}/></g>
   <g class="deeps"><Layer courses={@courses} flow={flow} scale={0.55}/></g>
   <g class="ripples"><Layer courses={@courses} flow={flow} scale={0.07}/></g>
-  for i, course in @courses key i {
-    if course.label_at is some(at) and course.units(flow) > 0 {
-      <text class="units" transform={at.translate()}>"{course.units(flow)}"</text>
+}
+
+// The units in each running channel.
+pub view Gauges(stream: Stream, chart: Chart, flow: List<Split>) {
+  live courses = lay_courses(stream, chart)
+
+  // This size is for small screens. A longer map is shrunk more, so its figures start out larger.
+  <g font-size={(4.0 + 1.4 * chart.length).to_fixed(1)}>
+    for i, course in @courses key i {
+      if course.label_at is some(at) and course.units(flow) > 0 {
+        <text class="units" transform={at.translate()}>"{course.units(flow)}"</text>
+      }
     }
-  }
+  </g>
 }
 
 // Each color is laid over the whole stream before the next, so channels merge where they meet.
