@@ -70,3 +70,11 @@ test "on a phone, every survey's units are legible, and nothing lies over them" 
     expect tab.count(css("#map > :is(.units, :has(.units)) ~ :not(.units, .target)")) == 0
   }
 }
+
+const her_parts = "#walker .jump > *"
+
+test "the surveyor doesn't hide the 4 on stone 21" {
+  tab = open_traced(:first_ford, quickest_on(:first_ford)[..12], window: (1280, 800))
+  expect tab.texts(css("#spot-21 .countdown")) == ["4"]
+  expect overlaps(tab, "#spot-21 .countdown", her_parts) == []
+}
