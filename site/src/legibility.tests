@@ -1,6 +1,7 @@
 import json
 import test_tabs { BoundingBox, BrowserTab, css, open_blank_tab }
 import ./maps/atlas { MapId, Survey }
+import ./rules/scene { Scene }
 
 with test_tabs
 
@@ -77,4 +78,17 @@ test "the surveyor doesn't hide the 4 on stone 21" {
   tab = open_traced(:first_ford, quickest_on(:first_ford)[..12], window: (1280, 800))
   expect tab.texts(css("#spot-21 .countdown")) == ["4"]
   expect overlaps(tab, "#spot-21 .countdown", her_parts) == []
+}
+
+test "whichever stone she's on, and either way up, she hides neither its number nor another's" {
+  set_time_limit(120s)
+  survey = each(Survey.plover_flats, :last_light)
+  best = MapId.survey(survey).build().best
+  tab = open_traced(survey, best.route, window: each((360, 640), (1280, 800)))
+  for minute, spot in best.route {
+    if Scene(best, minute).outlook(spot) is not :dry_for(_) { continue }
+    tab.type("Time", "{minute}")
+    expect overlaps(tab, "#spot-{spot} .countdown", her_parts) == []
+    expect overlaps(tab, ".countdown", "{her_parts}:not(.carried)") == []
+  }
 }
