@@ -5,7 +5,7 @@ import ./channels { Channels, Gauges }
 import ./figures { Gain, Tent }
 import ./gestures
 import ./layout
-import ./route { Route, Trails, Walker }
+import ./route { Route, Trails, Walker, foothold }
 import ./scenery { Flood, Glacier, Land }
 import ./spots { SpotFigure }
 import ./watch
@@ -44,7 +44,7 @@ pub view Board() {
       </g>
       <Walker scene={game.scene} chart={layout.chart}/>
       if @are_units_on_top { <WaterUnits/> }
-      <Handle spot={game.scene.trip.here()}/>
+      <Handle/>
     </svg>
     if watch.spot is some(spot) and game.valley.spots[spot].footing is not :gravel {
       <p class="caption" class.held={watch.is_held} aria-hidden="true">{narration.describe_spot(game.scene, spot)}</p>
@@ -58,12 +58,12 @@ view WaterUnits() {
 
 // She's taller than her spot's target, and the tent may cover that, so this takes presses on her.
 // Her drawing can't, since it lags behind a hop and would take those meant for her last spot.
-view Handle(spot: Size) {
+view Handle() {
   <path
     class="target"
     d="M -17 -49 H 17 V 8 H -17 Z"
-    transform={layout.position(spot).translate()}
-    on.pointerdown={gestures.press(event, spot, is_on_her: true)}
+    transform={foothold(game.scene.trip, layout.chart).translate()}
+    on.pointerdown={gestures.press(event, game.scene.trip.here(), is_on_her: true)}
     on.pointermove={}
     on.pointerleave={watch.turn_to(none)}
   />

@@ -5,7 +5,7 @@ const stone_outline =
   "M -19 -3 Q -18 -16 -5 -18 Q 9 -20 16 -11 Q 22 -1 17 10 Q 11 19 -2 18 Q -20 15 -19 -3 Z"
 
 // `turn` is in degrees, so that no two stones look alike.
-pub view Stone(outlook: Outlook, turn: Int = 0) {
+pub view Stone(outlook: Outlook, turn: Int = 0, is_stood_on: Bool = false) {
   <g class="stone" class.sunk={outlook is :under_water} class.sinking={outlook is :dry_for(0..=3)}>
     <g class="rock">
       <path class="flank" d={stone_outline} transform="translate(0 4) rotate({turn})"/>
@@ -15,7 +15,7 @@ pub view Stone(outlook: Outlook, turn: Int = 0) {
       <circle r="19"/>
       <path d="M -9 -3 q 3 -4 6 0 t 6 0 t 6 0 M -9 5 q 3 -4 6 0 t 6 0 t 6 0"/>
     </g>
-    if outlook is :dry_for(minutes) { <text class="countdown">"{minutes}"</text> }
+    if outlook is :dry_for(minutes) { <text class="countdown" y={if is_stood_on { 7 } else { 0 }}>"{minutes}"</text> }
   </g>
 }
 

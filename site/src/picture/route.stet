@@ -43,8 +43,14 @@ pub view Route(trip: Trip, chart: Chart, now: Int) {
   }
 }
 
+// She stands at the back of a stone, and its number moves to the front.
+pub fn foothold(trip: Trip, chart: Chart) -> Point {
+  is_stone = trip.valley.spots[trip.here()].footing is :stone(_, _)
+  position(trip, chart, trip.minutes()) - Point { y: if is_stone { 14.0 } else { 0.0 } }
+}
+
 pub view Walker(scene: Scene, chart: Chart) {
-  live at = position(scene.trip, chart, scene.trip.minutes())
+  live at = foothold(scene.trip, chart)
 
   <g
     id="walker"
