@@ -251,3 +251,17 @@ test "the tip beside the gate and the help both tell of holding, and the tip fit
   tab.tap("How to play")
   expect tab.has_text(css("dialog"), "hold a finger")
 }
+
+test "the caption that a finger leaves hides no stone, on a phone either way up" {
+  set_time_limit(120s)
+  tab = open_phone()
+  (slug, gate) = each(("first-ford", 11), ("last-light", 2))
+  tab.visit("/?map={slug}")
+  hold(tab, gate)
+  tab.finger_up()
+  for (width, height) in [(360, 640), (640, 360), (844, 390)] {
+    tab.resize(width, height)
+    box = tab.bounding_box(css(".caption"))
+    expect not tab.bounding_boxes(css(".rock, .gain")).any(other => other.overlaps(box))
+  }
+}

@@ -46,7 +46,9 @@
   pointer-events: none;
 }
 
-/* On an upright map, a finger's caption lies over the glacier, where there are no stones to hide. */
+/* A finger's caption stays, so it keeps to the glacier's end, where there are no stones to hide. */
+.caption.held { max-width: min(15rem, 25vw); }
+
 @media (orientation: portrait) {
   .caption.held { inset: 0 0 auto; max-width: none; padding-block: 0.15rem; border-radius: 0; }
 }
