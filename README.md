@@ -78,8 +78,9 @@ A slip in one of these would be a panic. That none happens is only tested.
 - That Undo brings back each earlier route in turn. It remembers the last 1,000.
 - That looking changes nothing, and shows what a mouse does. It's tried on each spot of the first survey, with the slider before, at and beyond the route's end.
 - The gestures and keys, and all that the page draws and says. The page tests compare the first survey, and the second, where one gate feeds another, with answers that were worked out by hand. On the largest survey, a daily map and an uncharted one, they play the quickest trip, and compare the stones with the rules after each flip.
+- That on each survey the slider's par, gate marks and flags keep clear of each other, and the units of water can be read at 360 by 640. On two surveys, that she doesn't hide the number of the stone under her. A gate's preview may cover some units while it shows.
 
-Nobody has listened to the sound, or tried the page with a screen reader.
+Nobody has listened to the sound, or tried the page with a screen reader or on a real phone. The page refuses a held finger's menu and text selection, but no test covers that, since the tests' browser never offers them.
 
 ## The code
 
@@ -87,6 +88,6 @@ In site/src, rules/ has the water, the trip, the solver and the score, and maps/
 
 The page uses Stet's look, icons, dialogs, toasts, shortcuts and extra/undo. It leaves these parts:
 
-- widgets/tooltips, since a tip beside a spot covered the stones that the player was comparing. A caption in the map's corner does that job.
+- widgets/tooltips, since a tip beside a spot covered the stones that the player was comparing. A caption at the map's edge does that job.
 - extra/zoomable, since a drag traces the route and can't also pan. The map fits the window, and turns upright on a phone.
 - extra/data_table, since the maps are eleven links with nothing to sort or filter.

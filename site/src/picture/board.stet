@@ -15,7 +15,11 @@ pub view Board() {
   live are_units_on_top = watch.gate is none and not game.scene.is_flooded()
 
   // If the svg heard presses itself, it would capture the pointer, and the spots couldn't.
-  <div class="board" on.pointerdown={gestures.press_map(event)} on.contextmenu={gestures.refuse_menu(event)}>
+  <div
+    class="board"
+    on.pointerdown={gestures.press_map(event)}
+    on.contextmenu={gestures.refuse_menu(event)}
+  >
     <Land valley={game.valley} chart={layout.chart}/>
     <svg
       id="map"
@@ -47,7 +51,9 @@ pub view Board() {
       <Handle/>
     </svg>
     if watch.spot is some(spot) and game.valley.spots[spot].footing is not :gravel {
-      <p class="caption" class.held={watch.is_held} aria-hidden="true">{narration.describe_spot(game.scene, spot)}</p>
+      <p class="caption" class.held={watch.is_held} aria-hidden="true">
+        {narration.describe_spot(game.scene, spot)}
+      </p>
     }
   </div>
 }

@@ -15,7 +15,11 @@ pub view Stone(outlook: Outlook, turn: Int = 0, is_stood_on: Bool = false) {
       <circle r="19"/>
       <path d="M -9 -3 q 3 -4 6 0 t 6 0 t 6 0 M -9 5 q 3 -4 6 0 t 6 0 t 6 0"/>
     </g>
-    if outlook is :dry_for(minutes) { <text class="countdown" y={if is_stood_on { 7 } else { 0 }}>"{minutes}"</text> }
+    if outlook is :dry_for(minutes) {
+      <text class="countdown" y={if is_stood_on { 7 } else { 0 }}>
+        "{minutes}"
+      </text>
+    }
   </g>
 }
 

@@ -9,7 +9,11 @@ pub view SpotFigure(scene: Scene, chart: Chart, spot: Size) {
 
   match @valley.spots[spot].footing {
     :gravel => <Footprint/>
-    :stone(_, _) => <Stone outlook={scene.outlook(spot)} turn={spot * 67} is_stood_on={spot == scene.trip.here()}/>
+    :stone(_, _) => <Stone
+      outlook={scene.outlook(spot)}
+      turn={spot * 67}
+      is_stood_on={spot == scene.trip.here()}
+    />
     :gate(gate) => {
       <Gate
         downstream={chart.downstream()}
