@@ -14,7 +14,7 @@ It's written in Stet, whose pages are experimental. It has only been tried in Ch
 - **Drag from the surveyor, or tap a ringed spot.** Each hop takes a minute. A tap two hops away takes both. The letters round S hop too, and "How to play" lists the other keys.
 - **A stone's number** is how many more minutes it stays dry if no gate is flipped. The slanted numbers are units of water. Point at a gate to see the minutes that each stone would gain or lose, or at a stone to see how high it is. From the keyboard, G goes round the gates and S round the stones.
 - **Hold a finger on a spot for half a second to look,** as a mouse does by pointing. It may wobble, or slide on to other spots, and lifting it never hops. Looking never changes the route, the slider's minute or what Undo does next. What it showed stays, and follows the slider, until the map is next touched, the route changes or another map opens, or the mouse or a key turns to another spot.
-- **A finger that lifts sooner** is a tap, and hops then. One that slides off its spot sooner is a drag from that spot, and one that's interrupted does nothing. A touch that begins on the surveyor, or the spot under her, is always a drag, and a drag may pause. A second finger is ignored.
+- **A finger that lifts sooner** is a tap, and hops then. One that slides off its spot sooner is a drag from that spot, and one that's interrupted does nothing. A touch that begins on the surveyor, or the spot under her, is always a drag, and a drag may pause. Once a finger has landed on a spot, any other is ignored until it lifts.
 - **The slider** shows the water at any minute of the route, and forecasts it beyond. A hop from an earlier minute replaces the rest of the route, and Undo brings that back.
 - **Par** is the quickest trip. It earns three stars, up to four minutes more earns two, and any other finish earns one. Hints are free.
 - **Maps** has nine surveys, one for each day, and any number of uncharted ones. The address names the map, so it can be shared. The browser keeps your best times, and each map opens with its route as you left it, finished or not. Undo then takes that route back a hop at a time, but has forgotten any that it replaced. If two tabs play one map, the route that changed last is kept.
@@ -51,7 +51,7 @@ The claims are in site/src: in rules/, maps/ and outing.stet. They're about call
 - By a hint's hop she can be home at the minute that it names, and no way on from there is quicker. It goes back along the route only if nothing could get her home from any later minute. There's a hint until she's home. Putting it into words is only tested.
 
 **Best times**
-- Entering a trip in the logbook changes no other map's score. It changes that map's only if the trip is finished, and then to its minutes and the map's par. After a finish, the best time is no slower than that trip. The compiler checks that the page records a score in no other way.
+- Entering a trip in the logbook changes no other map's score. It changes that map's only if the trip is finished, and then to its minutes and the map's par. After a finish, the best time is no slower than that trip. The compiler checks that the page records a score in no other way, apart from reading those that were saved.
 - Recording a score never loses a best time, or makes one worse.
 - Of the entries found in a saved logbook, each map gets its quickest good one, whatever the others hold, or no best time if it has none. The logbook is marked for a warning just when one of them is bad. Finding the entries in the saved text, and giving the warning, are only tested.
 - No two maps have the same name, in an address or in the logbook.
