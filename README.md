@@ -13,12 +13,20 @@ It's written in Stet, whose pages are experimental. It has only been tried in Ch
 
 - **Drag from the surveyor, or tap a ringed spot.** Each hop takes a minute. A tap two hops away takes both. The letters round S hop too, and "How to play" lists the other keys.
 - **A stone's number** is how many more minutes it stays dry if no gate is flipped. The slanted numbers are units of water. Point at a gate to see the minutes that each stone would gain or lose, or at a stone to see how high it is. From the keyboard, G goes round the gates and S round the stones.
-- **Hold a finger on a spot for half a second to look,** as a mouse does by pointing. It may wobble, or slide on to other spots, and lifting it never hops. Looking never changes the route, the slider's minute or what Undo does next. What it showed stays, and follows the slider, until the map is next touched, the route changes or another map opens, or the mouse or a key turns to another spot.
+- **Hold a finger on a spot for half a second to look,** as a mouse does by pointing. It may wobble, or slide on to other spots, and lifting it never hops. Looking never changes the route, the pencil line, the slider's minute or what Undo does next. What it showed stays, and follows the slider, until the map is next touched, the route changes or another map opens, or the mouse or a key turns to another spot.
 - **A finger that lifts sooner** is a tap, and hops then. One that slides off its spot sooner is a drag from that spot, and one that's interrupted does nothing. A touch that begins on the surveyor, or the spot under her, is always a drag, and a drag may pause. Once a finger has landed on a spot, any other is ignored until it lifts.
-- **The slider** shows the water at any minute of the route, and forecasts it beyond. A hop from an earlier minute replaces the rest of the route, and Undo brings that back.
+- **The slider** shows the water at any minute of the route, and forecasts it beyond. From an earlier minute, a pick that only repeats the route's next hop or two just moves the slider on, with no sound, no score and no step for Undo. Any other replaces the rest of the route, and leaves a pencil line (see below). An arrowhead on each hop shows which way it runs.
 - **Par** is the quickest trip. It earns three stars, up to four minutes more earns two, and any other finish earns one. Hints are free.
-- **Maps** has nine surveys, one for each day, and any number of uncharted ones. The address names the map, so it can be shared. The browser keeps your best times, and each map opens with its route as you left it, finished or not. Undo then takes that route back a hop at a time, but has forgotten any that it replaced. If two tabs play one map, the route that changed last is kept.
+- **Maps** has nine surveys, one for each day, and any number of uncharted ones. The address names the map, so it can be shared. The browser keeps your best times, and each map opens with its route as you left it, finished or not. Undo then takes that route back a hop at a time, but has forgotten any that it replaced. If two tabs play one map, the route that changed last is kept, with its pencil line.
 - **A saved best time is bad** if it can't be read, its par is under 1, or its minutes are under its own par. It counts for nothing, and the others count as usual. While any is bad, or the logbook can't be read at all, the page says so once per load. The next finish is saved with all the good ones and none of the bad. If a map is listed twice, its quickest good time counts.
+
+### Repairing a route
+
+- **The pencil line** is the old route, whole from camp, once a pick has replaced the rest of it. A line that's already there stays instead if it's a finished trip, or has more hops than the old route. It goes when she gets home, and at Start over. It never flips a gate, fetches a marker or earns a score, and hints, the stones' numbers and the forecast ignore it.
+- **Each visit that the line makes to her spot gives one way on:** its later hops, judged afresh at their new minutes and with the gates as she'd now leave them. A way ends when she's home, before a refused hop, or where the line ends. The one that gets her home soonest is chosen, or else the one that leaves fewest markers to fetch. Ties go to the latest visit.
+- **Rejoin, or J,** is offered if that way has any hops and the slider is exactly at the route's end, even as Play passes it. The message says how the way ends, and at what minute. If the water or the melt stops her, the spot that she couldn't land on is crossed out. A hint or a refusal takes the message's place, and the button and the cross stay. Rejoin keeps the route so far and takes all of the way's hops, and a finish counts like any other.
+- **Undo** takes back a whole Rejoin, and always puts the pencil line back as it was. It takes back a pick of two hops one at a time, and the line that the pick left stays until both are undone.
+- **The browser keeps each map's line.** Once a map is reopened, Undo leaves that line alone, even back in camp, where Start over still clears it. A saved line is dropped, without a word and at no cost to the route, if it can't be read, has no hops or isn't allowed from camp, or if the saved route is finished.
 
 ## The rules
 
