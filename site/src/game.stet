@@ -89,12 +89,17 @@ pub fn best_score(id: MapId) -> Score? { @logbook.value.best.get(id.slug()) }
 pub fn go_to(goal: Size) {
   look_at(@scene.trip.minutes())
   if goal == @scene.trip.here() { return }
-  @outing.go_to(goal, @minute) catch refused {
+  before = copy @trip.route
+  landing = @outing.go_to(goal, @minute) catch refused {
     @notice = :refused(refused.trip, refused.spot, refused.reason)
     sound.play(:refusal)
     return
   }
 
+  if @trip.route == before { look_at(landing) } else { show_landing() }
+}
+
+fn show_landing() {
   show_latest()
   sound.play(Cue.after(@trip))
   if @trip.is_home() { arrive() }

@@ -53,8 +53,9 @@ pub fn Outing.resume(map: MapId, route: [Size]) -> Outing {
 pub fn Outing.can_undo(self) -> Bool { @history.can_undo() }
 pub fn Outing.score(self) -> Score { Score { minutes: @trip.minutes(), par: @puzzle.par() } }
 
-// Hops on from that minute of the trip, to a spot that's one or two hops away.
-pub fn Outing.go_to(edit self, goal: Size, from: Minute) fails Refused {
+// Hops on from that minute of the trip, to a spot that's one or two hops away. Returns the minute
+// at which she lands.
+pub fn Outing.go_to(edit self, goal: Size, from: Minute) -> Minute fails Refused {
   claim @map == old @map
 
   // If either hop is refused, she takes neither.
@@ -62,13 +63,22 @@ pub fn Outing.go_to(edit self, goal: Size, from: Minute) fails Refused {
   spec so_far = (old @trip.route)[..min(from + 1, old @trip.route.size)]
   claim if succeeds {
     so_far.is_prefix_of(@trip.route)
-      and so_far.size < @trip.route.size <= so_far.size + 2
-      and (@trip.here() == goal or @trip.is_home())
+      and so_far.size <= result < min(so_far.size + 2, @trip.route.size)
+      and (@trip.route[result] == goal or (result == @trip.minutes() and @trip.is_home()))
+  }
+
+  // Hops that only repeat the route change nothing, and any others replace the rest of it.
+  claim if succeeds {
+    if @trip.route[..result + 1].is_prefix_of(old @trip.route) {
+      identical(self, old self)
+    } else {
+      result == @trip.minutes()
+    }
   }
 
   // Until she's home, a dry spot next to her is never refused, and costs her just one minute.
   claim if can_hop(old @trip.valley, so_far, goal) and not ends_at_home(old @trip.valley, so_far) {
-    succeeds and @trip.route == so_far + [goal]
+    succeeds and result == so_far.size and @trip.route[..result + 1] == so_far + [goal]
   }
 
   var longer = @trip.until(from), routes: List<List<Size>> = [@trip.route]
@@ -78,9 +88,12 @@ pub fn Outing.go_to(edit self, goal: Size, from: Minute) fails Refused {
     if longer.is_home() { break }
   }
 
+  if @trip.route.starts_with(longer.route) { return longer.minutes() }
+
   // Undo takes the hops back one at a time.
   for route in routes[..routes.size - 1] { @history.record(route) }
   @trip = longer
+  @trip.minutes()
 }
 
 pub fn Outing.start_over(edit self) {

@@ -29,6 +29,7 @@ test "Undo brings back each earlier route in turn" (moves: List<Move>) {
 fn try_hop(edit played: Outing, edit routes: List<List<Size>>, back: Few, way: Few) {
   from = played.trip.until(max(0, played.trip.minutes() - back))
   to = from.neighbors()[way % from.neighbors().size]
-  if from.refusal(to) is none { routes.push(from.route + [to]) }
-  played.go_to(to, from.minutes()) catch refused { expect from.refusal(to) == refused.reason }
+  is_repeat = played.trip.route.get(from.route.size) == to
+  if from.refusal(to) is none and not is_repeat { routes.push(from.route + [to]) }
+  _ = played.go_to(to, from.minutes()) catch refused { expect from.refusal(to) == refused.reason }
 }

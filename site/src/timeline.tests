@@ -1,5 +1,5 @@
-import test_tabs { css, open_tab, wait }
-import ./first_ford { hop, message, spot, spots_with, tally, units }
+import test_tabs { css, open_tab, role, wait }
+import ./first_ford { finish, hop, message, quickest, spot, spots_with, tally, units }
 
 with test_tabs
 
@@ -41,6 +41,19 @@ test "a hop from an earlier minute replaces the rest, and Undo brings that back"
   expect tab.count(css(".hop")) == 3
   tab.click("Undo")
   expect tab.count(css(".hop")) == 6 and tally(tab) == ["6", "1/2"]
+}
+
+test "a pick that repeats the route's next hop or two only moves the slider on" {
+  tab = open_tab("/")
+  finish(tab, quickest)
+  tab.press("escape")
+  (from, pick, landing) = each(("2", 11, "3"), ("2", 5, "4"), ("10", 15, "12"), ("11", 16, "12"))
+  tab.type("Time", from)
+  finish(tab, [pick])
+  expect tab.value("Time") == landing and tab.count(css(".hop")) == 12
+  expect tab.count(role(:dialog)) == 0
+  tab.click("Undo")
+  expect tally(tab)[0] == "11" and spots_with(tab, ".ring") == [15, 19]
 }
 
 test "the slider marks par, the melt, each flip and the first call at each marker" {
