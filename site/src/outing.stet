@@ -1,8 +1,8 @@
-// A map that's open, and the trip that's being traced across it.
+// A map that's open, the trip that's being traced across it, and the pencil line of an earlier one.
 import extra/undo
 import ./maps/atlas { MapId }
 import ./rules/puzzle { Puzzle }
-import ./rules/routes { can_hop, ends_at_home, is_lawful, works }
+import ./rules/routes { can_hop, ends_at_home, is_trip, works }
 import ./rules/score { Logbook, Score }
 import ./rules/trip { Refusal, Trip }
 import ./rules/water { Minute }
@@ -11,17 +11,26 @@ pub type Outing {
   pub readonly map: MapId,
   pub readonly puzzle: Puzzle,
   pub readonly trip: Trip,
-  history: undo.History<List<Size>> = undo.History<List<Size>>.new(),
+  pub readonly pencil: Trip? = none,
+  history: undo.History<Step> = undo.History<Step>.new(),
 }
   // The trip is on the map that's open.
   claim identical(@puzzle, @map.build())
   claim identical(@trip.valley, @puzzle.best.valley)
+  // So is any pencil line, and there's none once she's home.
+  claim if @pencil is some(line) { identical(line.valley, @trip.valley) and not @trip.is_home() }
+
+// What Undo puts back. Only routes are kept, so it can't bring back another map.
+data Step { route: List<Size>, pencil: List<Size>? }
+
+fn Step.new(trip: Trip, pencil: Trip?) -> Step { Step { route: trip.route, pencil: pencil?.route } }
 
 // A hop that wasn't allowed, and the trip that led up to it.
 pub data Refused { trip: Trip, spot: Size, reason: Refusal }
 
 pub fn Outing.new(map: MapId) -> Outing {
   claim result.map == map and result.trip.route.size == 1 and not result.can_undo()
+  claim result.pencil is none
 
   built = map.build()
   Outing { map, trip: built.start(), puzzle: built }
@@ -33,16 +42,14 @@ pub fn Outing.resume(map: MapId, route: [Size]) -> Outing {
   claim result.map == map
 
   // Any trip across this map comes back whole.
-  spec valley = map.build().best.valley
-  spec is_trip = is_lawful(valley, route)
-    and every size in 1..route.size { not ends_at_home(valley, route[..size]) }
-  claim if is_trip { result.trip.route == route }
+  spec is_allowed = is_trip(map.build().best.valley, route)
+  claim if is_allowed { result.trip.route == route }
 
   var resumed = Outing(map)
   for minute in 1..route.size {
-    invariant if is_trip { resumed.trip.route == route[..minute] }
+    invariant if is_allowed { resumed.trip.route == route[..minute] }
 
-    before = copy resumed.trip.route
+    before = Step(resumed.trip, resumed.pencil)
     resumed.trip.hop(route[minute]) catch _ { break }
     resumed.history.record(before)
   }
@@ -76,12 +83,20 @@ pub fn Outing.go_to(edit self, goal: Size, from: Minute) -> Minute fails Refused
     }
   }
 
+  // A route that's replaced becomes the pencil line, unless that's a finished trip or a longer one.
+  spec keeps_line = so_far == old @trip.route
+    or (old @pencil is some(line)
+      and (ends_at_home(line.valley, line.route) or line.route.size > old @trip.route.size))
+  claim if @trip.route != old @trip.route and not @trip.is_home() {
+    identical(@pencil, if keeps_line { old @pencil } else { some(old @trip) })
+  }
+
   // Until she's home, a dry spot next to her is never refused, and costs her just one minute.
   claim if can_hop(old @trip.valley, so_far, goal) and not ends_at_home(old @trip.valley, so_far) {
     succeeds and result == so_far.size and @trip.route[..result + 1] == so_far + [goal]
   }
 
-  var longer = @trip.until(from), routes: List<List<Size>> = [@trip.route]
+  var longer = @trip.until(from), routes = List<List<Size>>()
   for spot in longer.way_to(goal) {
     longer.hop(spot) catch reason { fail Refused { trip: longer, spot, reason } }
     routes.push(longer.route)
@@ -90,34 +105,46 @@ pub fn Outing.go_to(edit self, goal: Size, from: Minute) -> Minute fails Refused
 
   if @trip.route.starts_with(longer.route) { return longer.minutes() }
 
+  @history.record(Step(@trip, @pencil))
+  pencil = if from >= @trip.minutes() or @has_better_line() { @pencil } else { some(@trip) }
+
   // Undo takes the hops back one at a time.
-  for route in routes[..routes.size - 1] { @history.record(route) }
-  @trip = longer
+  for route in routes[..routes.size - 1] { @history.record(Step { route, pencil: pencil?.route }) }
+  @redraw(longer, pencil)
   @trip.minutes()
 }
 
-pub fn Outing.start_over(edit self) {
-  claim @map == old @map and @trip.route.size == 1
+fn Outing.has_better_line(self) -> Bool {
+  @pencil is some(line) and (line.is_home() or line.minutes() > @trip.minutes())
+}
 
-  @history.record(@trip.route)
-  @trip = @puzzle.start()
+fn Outing.redraw(edit self, take trip: Trip, take pencil: Trip?) {
+  proved require identical(trip.valley, @trip.valley)
+  proved require if pencil is some(line) { identical(line.valley, @trip.valley) }
+
+  @pencil = if trip.is_home() { none } else { pencil }
+  @trip = trip
+}
+
+pub fn Outing.start_over(edit self) {
+  claim @map == old @map and @trip.route.size == 1 and @pencil is none
+
+  @history.record(Step(@trip, @pencil))
+  @redraw(@puzzle.start(), none)
 }
 
 // Returns false if there's nothing to undo.
 pub fn Outing.take_back(edit self) -> Bool {
   claim @map == old @map and result == old @can_undo()
 
-  var route = copy @trip.route
-  if not @history.undo(edit route) { return false }
-
-  // Only routes are kept, so Undo can't bring back another map.
-  var earlier = @puzzle.start()
-  for spot in route[1..] {
-    earlier.hop(spot) catch _ { panic("a route that she has taken is refused") }
-  }
-
-  @trip = earlier
+  var step = Step(@trip, @pencil)
+  if not @history.undo(edit step) { return false }
+  @redraw(@retrace(step.route), step.pencil.map(line => @retrace(line)))
   true
+}
+
+fn Outing.retrace(self, route: [Size]) -> Trip {
+  Trip.along(@trip.valley, route) else panic("a route that she has taken is refused")
 }
 
 // Records the trip's score, if she's home.

@@ -1,35 +1,74 @@
+import ./rules/solver { quickest_finish }
+
 type Few = Int where 0 <= it < 6
 
 // `back` is how many minutes the slider is moved first, and `way` picks one of her neighbors.
-type Move = hop(way: Few) | hop_from_earlier(back: Few, way: Few) | undo | start_over
+type Move = hop(way: Few) | hop_from_earlier(back: Few, way: Few) | finish | undo | start_over
+
+// What the map should show. The model is a list of these, with the latest last.
+data Drawing { route: List<Size>, line: List<Size>? = none }
 
 const plover_flats = Outing(:survey(:plover_flats))
 
-test "Undo brings back each earlier route in turn" (moves: List<Move>) {
+test "Undo brings back each earlier route in turn, with its pencil line" (moves: List<Move>) {
   var played = plover_flats
-  var routes: List<List<Size>> = [played.trip.route]
+  var model: List<Drawing> = [Drawing { route: played.trip.route }]
   for move in moves {
     match move {
-      :hop(way) => try_hop(edit played, edit routes, 0, way)
-      :hop_from_earlier(back, way) => try_hop(edit played, edit routes, back, way)
+      :hop(way) => try_hop(edit played, edit model, 0, way)
+      :hop_from_earlier(back, way) => try_hop(edit played, edit model, back, way)
+      :finish => {
+        for to in quickest_finish(played.trip) else [] {
+          pick(edit played, edit model, played.trip.minutes(), to)
+        }
+      }
       :undo => {
-        expect played.take_back() == (routes.size > 1)
-        if routes.size > 1 { _ = routes.pop() }
+        expect played.take_back() == (model.size > 1)
+        if model.size > 1 { _ = model.pop() }
       }
       :start_over => {
         played.start_over()
-        routes.push(routes[0])
+        model.push(model[0])
       }
     }
 
-    expect played.trip.route == routes[routes.size - 1] and played.can_undo() == (routes.size > 1)
+    expect Drawing { route: played.trip.route, line: played.pencil?.route } == model[model.size - 1]
+    expect played.can_undo() == (model.size > 1)
   }
 }
 
-fn try_hop(edit played: Outing, edit routes: List<List<Size>>, back: Few, way: Few) {
+fn try_hop(edit played: Outing, edit model: List<Drawing>, back: Few, way: Few) {
   from = played.trip.until(max(0, played.trip.minutes() - back))
-  to = from.neighbors()[way % from.neighbors().size]
-  is_repeat = played.trip.route.get(from.route.size) == to
-  if from.refusal(to) is none and not is_repeat { routes.push(from.route + [to]) }
-  _ = played.go_to(to, from.minutes()) catch refused { expect from.refusal(to) == refused.reason }
+  pick(edit played, edit model, from.minutes(), from.neighbors()[way % from.neighbors().size])
+}
+
+fn pick(edit played: Outing, edit model: List<Drawing>, minute: Minute, to: Size) {
+  refusal = played.trip.until(minute).refusal(to)
+  before = model[model.size - 1]
+  is_repeat = before.route.get(minute + 1) == to
+  if refusal is none and not is_repeat { model.push(before.after_hop(minute, to)) }
+  _ = played.go_to(to, minute) catch refused { expect refusal == refused.reason }
+}
+
+fn is_finished(route: [Size]) -> Bool { plover_flats.trip.valley.is_round_trip(route) }
+
+fn Drawing.after_hop(self, minute: Minute, to: Size) -> Drawing {
+  route = @route[..minute + 1] + [to]
+  if is_finished(route) { return Drawing { route } }
+  stays = @line is some(line) and (is_finished(line) or line.size > @route.size)
+  Drawing { route, line: if minute + 1 < @route.size and not stays { @route } else { @line } }
+}
+
+// First Ford's diagram is in first_ford.tests.
+test "a pick of two hops leaves one pencil line, which stays until both are undone" {
+  traced: List<Size> = [15, 16, 7, 11, 5]
+  var played = Outing.resume(:survey(:first_ford), traced)
+
+  // The last two begin by repeating a hop.
+  (from, goal, between) = each<(Minute, Size, Size)>((2, 9, 10), (1, 10, 7), (3, 13, 5))
+  expect played.go_to(goal, from) == from + 2
+  expect played.trip.route == traced[..from + 1] + [between, goal]
+    and played.pencil?.route == traced
+  expect played.take_back() and played.trip.here() == between and played.pencil?.route == traced
+  expect played.take_back() and played.trip.route == traced and played.pencil is none
 }

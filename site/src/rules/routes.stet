@@ -26,6 +26,12 @@ pub spec fn ends_at_home(valley: Valley, route: [Size]) -> Bool {
   route.last() == valley.camp and every marker in valley.markers { route.has(marker) }
 }
 
+// Whether a route is lawful, and doesn't go on once she's home.
+pub spec fn is_trip(valley: Valley, route: [Size]) -> Bool {
+  is_lawful(valley, route)
+    and every size in 1..route.size { not ends_at_home(valley, route[..size]) }
+}
+
 // Whether a route gets her home dry, with every marker.
 pub spec fn works(valley: Valley, route: [Size]) -> Bool {
   is_lawful(valley, route) and ends_at_home(valley, route)

@@ -1,5 +1,5 @@
 // The surveyor's route. Only this file can change one, so every Trip on the page is a lawful one.
-import ./routes { can_hop, ends_at_home, is_lawful }
+import ./routes { can_hop, ends_at_home, is_lawful, is_trip }
 import ./valley { Valley }
 import ./water { Minute, is_flipped }
 
@@ -26,6 +26,22 @@ pub fn Trip.new(take valley: Valley) -> Trip {
 
   camp = valley.camp
   Trip { valley, route: [camp] }
+}
+
+// Returns none unless the rules allow the whole route, from camp.
+pub fn Trip.along(valley: Valley, route: [Size]) -> Trip? {
+  claim (result is not none) == is_trip(valley, route)
+  claim if result is some(trip) { trip.route == route and identical(trip.valley, valley) }
+
+  if route.first() != valley.camp { return none }
+  var trip = Trip(valley)
+  for minute in 1..route.size {
+    invariant trip.route == route[..minute] and identical(trip.valley, valley)
+
+    trip.hop(route[minute]) catch _ { return none }
+  }
+
+  trip
 }
 
 pub fn Trip.minutes(self) -> Minute { @route.size - 1 }
