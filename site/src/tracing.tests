@@ -1,3 +1,4 @@
+import math { pi }
 import test_tabs { BrowserTab, css, open_tab, wait }
 import ./first_ford {
   center, choose, countdowns, hop, message, quickest, spot, spots_with, tally, units,
@@ -88,6 +89,38 @@ test "the route is drawn from spot to spot, and she stands at its end" {
   expect (tab.attribute(css("#walker"), "style") else "").contains(
     "{x1.to_fixed(0)}px {y1.to_fixed(0)}px"
   )
+}
+
+// The x, y and degrees of a hop's arrowhead, whose transform is "translate(X Y) rotate(DEGREES)".
+fn arrowhead(tab: BrowserTab, minute: Int) -> List<F64> {
+  transform = tab.attribute(css(".hop:has(#hop-{minute}) .arrow"), "transform") else return []
+  transform.replace("(", " ").replace(")", " ").words().list().filter_map(word => word.to_float())
+}
+
+test "each hop has an arrowhead on her left that points her way, whichever way up the map is" {
+  tab = open_tab("/")
+  tab.resize(each(1280, 360), 640)
+  hop(tab, quickest)
+  route = [15] + quickest
+  for minute in 1..route.size {
+    ((x0, y0), (x1, y1)) = (center(tab, route[minute - 1]), center(tab, route[minute]))
+    [x, y, degrees] = arrowhead(tab, minute) else panic("a hop has no arrowhead")
+    (across, down, angle) = (x1 - x0, y1 - y0, degrees * pi / 180.0)
+    length = (across * across + down * down).sqrt()
+    expect (across * angle.cos() + down * angle.sin()) / length > 0.95
+    expect 20.0 < (across * (x - x0) + down * (y - y0)) / length < length - 20.0
+
+    // That's over half its width, so it's clear of the arrowhead of a hop back.
+    expect (down * (x - x0) - across * (y - y0)) / length >= 9.0
+  }
+}
+
+test "a hop is darker if she first took its trail the other way" {
+  tab = open_tab("/")
+  hop(tab, [16, 7, 10, 7, 10, 7, 16, 15, 21])
+  for minute in 1..=9 {
+    expect (tab.count(css(".back #hop-{minute}")) == 1) == [4, 6, 7, 8].has(minute)
+  }
 }
 
 fn point_at(tab: BrowserTab, numbers: [Int]) {

@@ -27,18 +27,55 @@ fn position(trip: Trip, chart: Chart, minute: Size) -> Point {
   chart.at(trip.valley.spots[trip.route[minute]].place)
 }
 
+// A hop as it's drawn, which is a quadratic curve. `clearest` is how far along it, as a share, the
+// spots at its ends leave most room.
+data Arc { from: Point, bend: Point, to: Point, clearest: F64 }
+
 // Each hop bows to her left, so that the way back doesn't hide the way out.
-fn arc(from: Point, to: Point) -> Text {
-  bow = Point { x: to.y - from.y, y: from.x - to.x } * 0.2
-  "M {from.svg()} Q {((from + to) / 2.0 + bow).svg()} {to.svg()}"
+fn Arc.new(trip: Trip, chart: Chart, minute: Size) -> Arc {
+  (from, to) = (position(trip, chart, minute - 1), position(trip, chart, minute))
+  bow = Point { x: to.y - from.y, y: from.x - to.x } * 0.3
+  shift = (reach(trip, minute - 1) - reach(trip, minute)) / (to - from).length()
+  Arc { from, bend: (from + to) / 2.0 + bow, to, clearest: (1.0 + shift) / 2.0 }
+}
+
+// How much of a hop is hidden by the drawing of the spot that she's on at this minute.
+fn reach(trip: Trip, minute: Size) -> F64 {
+  match trip.valley.spots[trip.route[minute]].footing {
+    :gravel => 10.0
+    :stone(_, _) => 21.0
+    :gate(_) => 40.0
+  }
+}
+
+fn Arc.path(self) -> Text { "M {@from.svg()} Q {@bend.svg()} {@to.svg()}" }
+
+// The transform that lays an arrowhead on the curve, pointing along it.
+fn Arc.arrow(self) -> Text {
+  behind = @from + (@bend - @from) * @clearest
+  heading = @bend + (@to - @bend) * @clearest - behind
+  "{(behind + heading * @clearest).translate()} rotate({heading.degrees().to_fixed(1)})"
+}
+
+// Whether the hop that lands at this minute is along a trail that she first took the other way.
+fn doubles_back(route: [Size], minute: Size) -> Bool {
+  (from, to) = (route[minute - 1], route[minute])
+  for earlier in 1..minute {
+    hop = (route[earlier - 1], route[earlier])
+    if hop == (from, to) { return false }
+    if hop == (to, from) { return true }
+  }
+
+  false
 }
 
 pub view Route(trip: Trip, chart: Chart, now: Int) {
   for minute in 1..trip.route.size {
-    path = arc(position(trip, chart, minute - 1), position(trip, chart, minute))
-    <g class="hop" class.ahead={minute > now}>
-      <path class="edge" d={path}/>
-      <path id="hop-{minute}" class="ink" d={path}/>
+    arc = Arc(trip, chart, minute)
+    <g class="hop" class.back={doubles_back(trip.route, minute)} class.ahead={minute > now}>
+      <path class="edge" d={arc.path()}/>
+      <path class="arrow" d="M 10 0 L -7 -8 V 8 Z" transform={arc.arrow()}/>
+      <path id="hop-{minute}" class="ink" d={arc.path()}/>
     </g>
   }
 }
