@@ -7,6 +7,7 @@
   --ink: #1d3239;
   --paper: #faf6ec;
   --route: #d9480f;
+  --pencil: #3a46a0;
   --saved: #1d7a3e;
   --drowned: #14608f;
 }

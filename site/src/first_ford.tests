@@ -67,3 +67,13 @@ pub fn center(tab: BrowserTab, number: Int) -> (F64, F64) {
     .filter_map(word => word.to_float())
   (numbers[0], numbers[1])
 }
+
+// The spots that the pencil line's hops are drawn to.
+pub fn pencil_line(tab: BrowserTab) -> List<Int> {
+  centers = List.filled_by(tab.count(css(".spot")), number => center(tab, number))
+  List.filled_by(tab.count(css(".sketched")), at => {
+    path = tab.attribute(css("#pencil-{at + 1}"), "d") else panic("a hop has no path")
+    end = centers.find_where(((x, y)) => path.ends_with(" {x.to_fixed(1)} {y.to_fixed(1)}"))
+    end else panic("a hop ends at no spot")
+  })
+}

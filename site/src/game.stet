@@ -39,6 +39,7 @@ pub var minute: Minute = @outing.trip.minutes()
 pub live map = @outing.map
 pub live puzzle = @outing.puzzle
 pub live trip = @outing.trip
+pub live pencil = @outing.pencil
 pub live can_undo = @outing.can_undo()
 pub live valley = @puzzle.best.valley
 pub live scene = Scene(@trip, @minute)

@@ -5,7 +5,7 @@ import ./channels { Channels, Gauges }
 import ./figures { Gain, Tent }
 import ./gestures
 import ./layout
-import ./route { Route, Trails, Walker, foothold }
+import ./route { PencilLine, Route, Trails, Walker, foothold }
 import ./scenery { Flood, Glacier, Land }
 import ./spots { SpotFigure }
 import ./watch
@@ -32,6 +32,7 @@ pub view Board() {
     >
       <Trails valley={game.valley} chart={layout.chart}/>
       <Channels stream={game.valley.stream} chart={layout.chart} flow={game.scene.flow()}/>
+      if game.pencil is some(line) { <PencilLine line={line} chart={layout.chart}/> }
       <Route trip={game.trip} chart={layout.chart} now={game.minute}/>
       if not @are_units_on_top { <WaterUnits/> }
       for spot in 0..game.valley.spots.size { <SpotButton spot={spot}/> }

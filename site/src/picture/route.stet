@@ -1,4 +1,4 @@
-// Draws the surveyor, the hops that she can take and those that she has taken.
+// Draws the surveyor, the hops that she can take, those that she has taken and the pencil line.
 import ../rules/scene { Scene }
 import ../rules/trip { Trip }
 import ../rules/valley { Valley }
@@ -31,12 +31,16 @@ fn position(trip: Trip, chart: Chart, minute: Size) -> Point {
 // spots at its ends leave most room.
 data Arc { from: Point, bend: Point, to: Point, clearest: F64 }
 
-// Each hop bows to her left, so that the way back doesn't hide the way out.
-fn Arc.new(trip: Trip, chart: Chart, minute: Size) -> Arc {
+// Each hop bows to her left, so that the way back doesn't hide the way out. The pencil line bows
+// farther, so that it still shows where the route takes the same hops.
+const route_bow = 0.3
+const pencil_bow = 0.45
+
+fn Arc.new(trip: Trip, chart: Chart, minute: Size, bow: F64) -> Arc {
   (from, to) = (position(trip, chart, minute - 1), position(trip, chart, minute))
-  bow = Point { x: to.y - from.y, y: from.x - to.x } * 0.3
+  left = Point { x: to.y - from.y, y: from.x - to.x }
   shift = (reach(trip, minute - 1) - reach(trip, minute)) / (to - from).length()
-  Arc { from, bend: (from + to) / 2.0 + bow, to, clearest: (1.0 + shift) / 2.0 }
+  Arc { from, bend: (from + to) / 2.0 + left * bow, to, clearest: (1.0 + shift) / 2.0 }
 }
 
 // How much of a hop is hidden by the drawing of the spot that she's on at this minute.
@@ -71,13 +75,23 @@ fn doubles_back(route: [Size], minute: Size) -> Bool {
 
 pub view Route(trip: Trip, chart: Chart, now: Int) {
   for minute in 1..trip.route.size {
-    arc = Arc(trip, chart, minute)
+    arc = Arc(trip, chart, minute, route_bow)
     <g class="hop" class.back={doubles_back(trip.route, minute)} class.ahead={minute > now}>
       <path class="edge" d={arc.path()}/>
       <path class="arrow" d="M 10 0 L -7 -8 V 8 Z" transform={arc.arrow()}/>
       <path id="hop-{minute}" class="ink" d={arc.path()}/>
     </g>
   }
+}
+
+pub view PencilLine(line: Trip, chart: Chart) {
+  <g class="pencil">
+    for minute in 1..line.route.size {
+      arc = Arc(line, chart, minute, pencil_bow)
+      <path id="pencil-{minute}" class="sketched" d={arc.path()}/>
+      <path d="M -4 -5 L 4 0 L -4 5" transform={arc.arrow()}/>
+    }
+  </g>
 }
 
 // She stands at the back of a stone, and its number moves to the front.
