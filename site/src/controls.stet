@@ -35,7 +35,7 @@ pub view Controls() {
       <button disabled={not game.can_undo} on.click={game.take_back()}>
         <Icon name={icons.undo_2}/>"Undo"
       </button>
-      <button disabled={game.trip.minutes() == 0} on.click={game.start_over()}>
+      <button disabled={not game.can_start_over} on.click={game.start_over()}>
         <Icon name={icons.rotate_ccw}/>"Start over"
       </button>
     </div>

@@ -70,6 +70,7 @@ pub fn center(tab: BrowserTab, number: Int) -> (F64, F64) {
 
 // The spots that the pencil line's hops are drawn to.
 pub fn pencil_line(tab: BrowserTab) -> List<Int> {
+  if tab.count(css(".pencil")) == 0 { return [] }
   centers = List.filled_by(tab.count(css(".spot")), number => center(tab, number))
   List.filled_by(tab.count(css(".sketched")), at => {
     path = tab.attribute(css("#pencil-{at + 1}"), "d") else panic("a hop has no path")

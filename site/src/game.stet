@@ -41,6 +41,7 @@ pub live puzzle = @outing.puzzle
 pub live trip = @outing.trip
 pub live pencil = @outing.pencil
 pub live can_undo = @outing.can_undo()
+pub live can_start_over = @trip.minutes() > 0 or @pencil is not none
 pub live valley = @puzzle.best.valley
 pub live scene = Scene(@trip, @minute)
 pub live score = @outing.score()
@@ -75,12 +76,12 @@ fn open(id: MapId) {
   show_latest()
 }
 
-fn as_left(id: MapId) -> Outing { Outing.resume(id, notebook.route_on(id)) }
+fn as_left(id: MapId) -> Outing { Outing.resume(id, notebook.route_on(id), notebook.pencil_on(id)) }
 
 task keep_route {
-  restart on @map, @trip.route
+  restart on @map, @trip.route, @pencil?.route
 
-  notebook.keep(@map, @trip.route)
+  notebook.keep(@map, @trip.route, @pencil?.route else [])
 }
 
 pub fn any_uncharted() -> MapId { :uncharted(u32(Random.below(1_000_000))) }
@@ -129,7 +130,7 @@ pub fn show_result(is_wanted: Bool) { @shows_result = is_wanted and @trip.is_hom
 fn show_latest() { look_at(@trip.minutes()) }
 
 pub fn start_over() {
-  if @trip.minutes() == 0 { return }
+  if not @can_start_over { return }
   @outing.start_over()
   show_latest()
 }

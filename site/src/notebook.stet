@@ -1,27 +1,34 @@
-// Keeps each map's route in the browser. Every map has a key of its own, so that tabs on different
-// maps never write over each other.
+// Keeps each map's route and pencil line in the browser. Every map has keys of its own, so that
+// tabs on different maps never write over each other.
 import json
 import widgets/toasts
 import ./maps/atlas { MapId }
 
 var has_failed = false
 
-fn storage_key(map: MapId) -> Text { "route/{map.slug()}" }
+fn route_key(map: MapId) -> Text { "route/{map.slug()}" }
+fn pencil_key(map: MapId) -> Text { "pencil/{map.slug()}" }
+
+pub fn route_on(map: MapId) -> List<Size> { load(route_key(map)) }
+pub fn pencil_on(map: MapId) -> List<Size> { load(pencil_key(map)) }
 
 // It's empty if none was kept, or it can't be read.
-pub fn route_on(map: MapId) -> List<Size> {
-  text = Storage.get(:local, storage_key(map)) else return []
+fn load(storage_key: Str) -> List<Size> {
+  text = Storage.get(:local, storage_key) else return []
   json.try_decode<List<Size>>(text) else []
 }
 
-pub fn keep(map: MapId, route: List<Size>) {
-  if route.size == 1 {
-    _ = Storage.set(:local, storage_key(map), none)
-    return
-  }
+fn save(storage_key: Str, spots: List<Size>) -> Bool {
+  if spots.size <= 1 { return Storage.set(:local, storage_key, none) }
+  Storage.set(:local, storage_key, json.encode(spots))
+}
 
-  // The player is told once, and not at every hop.
-  is_saved = Storage.set(:local, storage_key(map), json.encode(route))
+// Both are written each time, so that one tab's route is never kept with another's line.
+pub fn keep(map: MapId, route: List<Size>, pencil: List<Size>) {
+  is_saved = save(route_key(map), route) and save(pencil_key(map), pencil)
+
+  // The player is told once, and not at every hop. Clearing a map says nothing about saving one.
+  if route.size == 1 and pencil.is_empty() { return }
   if not is_saved and not @has_failed {
     toasts.show("This browser couldn’t save the route.", kind: :warning)
   }

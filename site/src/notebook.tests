@@ -1,5 +1,5 @@
 import test_tabs { BrowserTab, css, open_blank_tab, open_tab }
-import ./first_ford { choose, finish, hop, quickest, spots_with, tally }
+import ./first_ford { choose, finish, hop, pencil_line, quickest, spots_with, tally }
 
 with test_tabs
 
@@ -33,7 +33,7 @@ test "whatever was last done to a route, and however its map is left, it's there
     :finish => hop(tab, quickest[3..])
   }
 
-  traced = drawn_route(tab)
+  (traced, line) = (drawn_route(tab), pencil_line(tab))
   match Absence.all[each(0..Absence.all.size)] {
     :reload => tab.reload()
     :closed_tab => {
@@ -46,7 +46,7 @@ test "whatever was last done to a route, and however its map is left, it's there
     }
     :back_and_forward => {
       tab.back()
-      expect drawn_route(tab) == []
+      expect drawn_route(tab) == [] and pencil_line(tab) == []
       tab.forward()
     }
     :other_map => {
@@ -57,6 +57,7 @@ test "whatever was last done to a route, and however its map is left, it's there
   }
 
   expect drawn_route(tab) == traced and tally(tab)[0] == "{traced.size}"
+  expect pencil_line(tab) == line
 }
 
 test "a route that's brought back can be undone a hop at a time, and then finished" {
@@ -101,4 +102,65 @@ test "if the route can't be saved, the page says so once and the game goes on" {
   hop(tab, [16, 7, 11])
   expect tally(tab) == ["3", "1/2"]
   expect tab.screen().split_text("This browser couldn’t save the route.").list().size == 2
+}
+
+fn open_saved(route: Str, line: Str) -> BrowserTab {
+  tab = open_blank_tab()
+  tab.store(:local, "route/first-ford", route)
+  tab.store(:local, "pencil/first-ford", line)
+  tab.visit("/")
+  tab
+}
+
+const finished = "[15,16,7,11,5,13,12,18,12,20,19,21,15]"
+
+test "a kept line earns no score, and outlasts Undo all the way to camp, but not Start over" {
+  tab = open_saved("[15,21,19]", finished)
+  for minute in ["1", "0"] {
+    tab.click("Undo")
+    expect tally(tab) == [minute, "0/2"] and pencil_line(tab) == quickest
+  }
+
+  tab.reload()
+  expect tab.is_disabled("Undo") and pencil_line(tab) == quickest
+  expect tab.stored(:local, "logbook") is none
+  tab.click("Start over")
+  expect pencil_line(tab) == [] and tab.stored(:local, "pencil/first-ford") is none
+  tab.click("Undo")
+  expect pencil_line(tab) == quickest and tab.stored(:local, "pencil/first-ford") == finished
+}
+
+test "a kept line that can't be read or isn't allowed is dropped whole, and the route isn't" {
+  line = each(
+    "[oops",
+    "[]",
+    "[15]",
+    "[15,-1]",
+    "[15,16,999]",
+    "[7,16,7]",
+    "[15,16,11]",
+    "[15,16,7,14,12,18]",
+    finished.replace("]", ",16]"),
+  )
+  tab = open_saved("[15,16,7]", line)
+  expect tally(tab) == ["2", "1/2"] and tab.count(css(".pencil")) == 0
+}
+
+test "a finished route opens with no pencil line, whatever was kept" {
+  tab = open_saved(finished, "[15,21]")
+  expect tally(tab)[0] == "12" and pencil_line(tab) == []
+  tab.click("Undo")
+  expect tally(tab)[0] == "11" and pencil_line(tab) == []
+}
+
+test "of two tabs on one map, the route that changed last is kept with its own line" {
+  (one, twin) = (open_tab("/"), open_tab("/"))
+  hop(one, [21, 19])
+  one.type("Time", "0")
+  hop(one, [16])
+  hop(twin, [21])
+  expect pencil_line(open_tab("/")) == []
+  hop(one, [7])
+  twin.reload()
+  expect tally(twin) == ["2", "1/2"] and pencil_line(twin) == [21, 19]
 }

@@ -36,22 +36,37 @@ pub fn Outing.new(map: MapId) -> Outing {
   Outing { map, trip: built.start(), puzzle: built }
 }
 
-// Opens a map with a route that was kept. The rules judge each hop again, since it may have been
-// edited, and she stops at the first that they refuse.
-pub fn Outing.resume(map: MapId, route: [Size]) -> Outing {
+// Opens a map with the route and the pencil line that were kept. The rules judge each hop again,
+// since it may have been edited. She stops at the first that they refuse, but a line with such a
+// hop is dropped.
+pub fn Outing.resume(map: MapId, route: [Size], line: [Size]) -> Outing {
   claim result.map == map
 
   // Any trip across this map comes back whole.
   spec is_allowed = is_trip(map.build().best.valley, route)
   claim if is_allowed { result.trip.route == route }
 
-  var resumed = Outing(map)
-  for minute in 1..route.size {
-    invariant if is_allowed { resumed.trip.route == route[..minute] }
+  // Whatever the line is, she takes no hop that isn't the route's.
+  claim every minute in 1..result.trip.route.size { route.get(minute) == result.trip.route[minute] }
 
-    before = Step(resumed.trip, resumed.pencil)
-    resumed.trip.hop(route[minute]) catch _ { break }
-    resumed.history.record(before)
+  // The line comes back whole too, or not at all.
+  claim if line.size > 1 and is_trip(map.build().best.valley, line) and not result.trip.is_home() {
+    result.pencil is some(kept) and kept.route == line
+  } else {
+    result.pencil is none
+  }
+
+  var resumed = Outing(map)
+  var trip = resumed.trip
+  for minute in 1..route.size {
+    invariant if is_allowed { trip.route == route[..minute] }
+
+    trip.hop(route[minute]) catch _ { break }
+  }
+
+  resumed.redraw(trip, if line.size > 1 { Trip.along(trip.valley, line) } else { none })
+  for minute in 0..trip.minutes() {
+    resumed.history.record(Step(trip.until(minute), resumed.pencil))
   }
 
   resumed

@@ -62,7 +62,7 @@ fn Drawing.after_hop(self, minute: Minute, to: Size) -> Drawing {
 // First Ford's diagram is in first_ford.tests.
 test "a pick of two hops leaves one pencil line, which stays until both are undone" {
   traced: List<Size> = [15, 16, 7, 11, 5]
-  var played = Outing.resume(:survey(:first_ford), traced)
+  var played = Outing.resume(:survey(:first_ford), traced, [])
 
   // The last two begin by repeating a hop.
   (from, goal, between) = each<(Minute, Size, Size)>((2, 9, 10), (1, 10, 7), (3, 13, 5))
