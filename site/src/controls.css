@@ -11,6 +11,9 @@ footer {
 .tally dt { font-size: 0.7rem; letter-spacing: 0.08em; text-transform: uppercase; color: #5c6a6c; }
 .tally dd { margin: 0; font: 700 1.6rem/1.1 var(--font-heading); font-variant-numeric: lining-nums; }
 
+.news { display: flex; align-items: center; gap: 0.6rem; }
+.news button { flex: none; }
+
 /* Its height is fixed, so that a longer message doesn't move the map under a finger. */
 p {
   height: 2.8rem;
@@ -29,9 +32,10 @@ p {
   .tally dt { font-size: 0.62rem; letter-spacing: 0.02em; }
   .tally dd { font-size: 1.3rem; }
   .buttons { justify-content: end; gap: 0.3rem; }
-  .buttons button { padding-inline: 0.55rem; }
+  button { padding-inline: 0.55rem; }
   .buttons :global(svg) { display: none; }
-  p { grid-area: 1 / 1 / 2 / -1; height: 3.2rem; font-size: 0.95rem; }
+  .news { grid-area: 1 / 1 / 2 / -1; justify-content: space-between; }
+  p { height: 3.2rem; font-size: 0.95rem; }
 }
 
 @media (max-height: 500px) {

@@ -6,6 +6,8 @@ import ./timeline { Timeline }
 
 live message = if game.notice is some(notice) {
   narration.explain(notice)
+} else if game.offer is some(offer) {
+  narration.describe_offer(offer)
 } else if game.play.running {
   "The afternoon wears on, and the water rises."
 } else {
@@ -13,17 +15,22 @@ live message = if game.notice is some(notice) {
 }
 
 live is_teaching =
-  game.map == :survey(:first_ford) and game.notice is none and game.minute == game.trip.minutes()
+  game.map == :survey(:first_ford) and game.notice is none and game.offer is none and game.minute == game.trip.minutes()
 
 live is_trouble = game.notice is some(:refused(_, _, _)) or game.scene.trip.is_stranded()
 
 pub view Controls() {
   <footer>
     <Tally/>
-    <p role="status">
-      <span id="message" class.trouble={@is_trouble}>{@message}</span>
-      if @is_teaching and narration.tip(game.trip) is some(tip) { <em id="tip">" {tip}"</em> }
-    </p>
+    <div class="news">
+      <p role="status">
+        <span id="message" class.trouble={@is_trouble}>{@message}</span>
+        if @is_teaching and narration.tip(game.trip) is some(tip) { <em id="tip">" {tip}"</em> }
+      </p>
+      if game.offer is not none {
+        <button class="primary" aria-keyshortcuts="j" on.click={game.rejoin()}>"Rejoin"</button>
+      }
+    </div>
     <div class="buttons">
       if game.trip.is_home() {
         <button class="primary" on.click={game.show_result(true)}>

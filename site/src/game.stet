@@ -45,6 +45,7 @@ pub live can_start_over = @trip.minutes() > 0 or @pencil is not none
 pub live valley = @puzzle.best.valley
 pub live scene = Scene(@trip, @minute)
 pub live score = @outing.score()
+pub live offer = @outing.offer(@minute)
 
 pub live hinted_spot = if @notice is some(:hint(advice) | :last_chance(advice)) {
   some(advice.spot)
@@ -99,6 +100,10 @@ pub fn go_to(goal: Size) {
   }
 
   if @trip.route == before { look_at(landing) } else { show_landing() }
+}
+
+pub fn rejoin() {
+  if @outing.rejoin(@minute) { show_landing() }
 }
 
 fn show_landing() {

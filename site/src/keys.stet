@@ -12,6 +12,7 @@ pub type Action =
   | later
   | play
   | hint
+  | rejoin
   | undo
   | start_over
 
@@ -30,6 +31,7 @@ pub const commands: List<Command<Action>> = [
   Command { id: :later, label: "A minute later", keys: "right" },
   Command { id: :play, label: "Play or pause", keys: "p" },
   Command { id: :hint, label: "Hint", keys: "h" },
+  Command { id: :rejoin, label: "Rejoin the pencil line", keys: "j" },
   Command { id: :undo, label: "Undo", keys: "mod+z" },
   Command { id: :start_over, label: "Start over", keys: "r" },
 ]
@@ -46,6 +48,7 @@ pub fn press(event: KeyEvent) {
     :later => game.look_at(game.minute + 1)
     :play => game.play_or_pause()
     :hint => game.ask_for_hint()
+    :rejoin => game.rejoin()
     :undo => game.take_back()
     :start_over => game.start_over()
   }

@@ -2,6 +2,7 @@
 import ./rules/hint { Hint }
 import ./rules/scene { Outlook, Scene }
 import ./rules/trip { Refusal, Trip }
+import ./rules/way { Way }
 
 // The answer to something that the player asked for. A refusal has the trip that led up to it.
 pub type Notice = refused(trip: Trip, spot: Size, reason: Refusal) | hint(Hint) | last_chance(Hint)
@@ -26,6 +27,16 @@ fn explain_water(trip: Trip, spot: Size) -> Text {
   }
 
   "The melt covers everything at minute {landing}. Undo, or start over."
+}
+
+pub fn describe_offer(offer: Way) -> Text {
+  outcome = match offer.ending {
+    :home => "she’s home"
+    :stopped(_) => "the water stops her"
+    :ran_out => "the pencil line runs out"
+  }
+
+  "Rejoin, and {outcome} at minute {offer.trip.minutes()}."
 }
 
 pub fn narrate(scene: Scene, whole: Trip) -> Text {

@@ -6,6 +6,7 @@ import ./rules/routes { can_hop, ends_at_home, is_trip, works }
 import ./rules/score { Logbook, Score }
 import ./rules/trip { Refusal, Trip }
 import ./rules/water { Minute }
+import ./rules/way { Way }
 
 pub type Outing {
   pub readonly map: MapId,
@@ -139,6 +140,42 @@ fn Outing.redraw(edit self, take trip: Trip, take pencil: Trip?) {
 
   @pencil = if trip.is_home() { none } else { pencil }
   @trip = trip
+}
+
+// The way that Rejoin would take with the slider at this minute.
+pub fn Outing.offer(self, minute: Minute) -> Way? {
+  claim if minute == @trip.route.size - 1
+      and @pencil is some(line)
+      and Way.choose(@trip, line) is some(chosen)
+      and chosen.trip.route != @trip.route {
+    identical(result, some(chosen))
+  } else {
+    result is none
+  }
+
+  if minute != @trip.minutes() { return none }
+  way = try Way.choose(@trip, try @pencil)
+  if way.trip.minutes() > minute { way } else { none }
+}
+
+// Returns false if there's no offer.
+pub fn Outing.rejoin(edit self, minute: Minute) -> Bool {
+  claim @map == old @map and result == (old @offer(minute) is not none)
+  claim result or identical(self, old self)
+
+  // It does just what its offer said.
+  claim if old @offer(minute) is some(way) {
+    @trip.route == way.trip.route and @trip.is_home() == (way.ending is :home)
+  }
+
+  // She loses no hop of hers, and keeps the line unless she's home.
+  claim (old @trip.route).is_prefix_of(@trip.route)
+  claim @trip.is_home() or identical(@pencil, old @pencil)
+
+  offered = @offer(minute) else return false
+  @history.record(Step(@trip, @pencil))
+  @redraw(offered.trip, @pencil)
+  true
 }
 
 pub fn Outing.start_over(edit self) {

@@ -1,8 +1,9 @@
 // The map, with its layers in order.
 import ../game
 import ../narration
+import ../rules/way { Ending }
 import ./channels { Channels, Gauges }
-import ./figures { Gain, Tent }
+import ./figures { Cross, Gain, Tent }
 import ./gestures
 import ./layout
 import ./route { PencilLine, Route, Trails, Walker, foothold }
@@ -107,6 +108,7 @@ view SpotButton(spot: Size) {
     if game.notice is some(:refused(_, refused, _)) and refused == spot {
       <circle class="refused" r="26"/>
     }
+    if game.offer?.ending == Ending.stopped(spot) { <Cross/> }
     if @gain != 0 { <Gain minutes={@gain}/> }
   </g>
 }

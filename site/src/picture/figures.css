@@ -44,6 +44,9 @@ path { stroke-linecap: round; stroke-linejoin: round; }
 .face { fill: #ecb98f; }
 .hat { fill: #283b4a; }
 
+.cross-edge { stroke: #fff; stroke-width: 10; }
+.cross { stroke: #b8322a; stroke-width: 6; }
+
 .gain rect { fill: var(--saved); stroke: #fff; stroke-width: 2; }
 .gain.loss rect { fill: #b8322a; }
 .gain text { fill: #fff; font: 700 15px var(--font-sans); }

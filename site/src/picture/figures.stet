@@ -75,6 +75,14 @@ pub view Surveyor(carried: Int = 0) {
   <path class="hat" d="M -11 -37 L -6 -40 Q -6 -47 0 -47 Q 6 -47 6 -40 L 11 -37 Z"/>
 }
 
+// Crosses out a spot. Its middle is left open for a stone's number.
+const cross_arms = "M -22 -22 L -10 -10 M 22 -22 L 10 -10 M -22 22 L -10 10 M 22 22 L 10 10"
+
+pub view Cross() {
+  <path class="cross-edge" d={cross_arms}/>
+  <path class="cross" d={cross_arms}/>
+}
+
 // A tag for the minutes that a stone would gain or lose.
 pub view Gain(minutes: Int) {
   <g class="gain" class.loss={minutes < 0} transform="translate(0 29)">
