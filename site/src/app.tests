@@ -49,6 +49,12 @@ test "the keys do nothing while the help is open" {
   expect tally(tab) == ["1", "0/2"]
 }
 
+test "the help explains the pencil line and Rejoin" {
+  tab = open_tab("/")
+  tab.click("How to play")
+  expect tab.is_visible("Repair a route.") and tab.is_visible("Rejoin the pencil line.")
+}
+
 test "the page fits a phone either way up, and a long message doesn't move the map" {
   set_time_limit(120s)
   tab = open_tab("/")

@@ -49,7 +49,7 @@ pub fn narrate(scene: Scene, whole: Trip) -> Text {
   }
 
   if scene.minute < whole.minutes() {
-    return "Looking back at minute {scene.minute}. A hop from here replaces the rest of the route."
+    return "Looking back at minute {scene.minute}. The same hop moves the slider on. A new one replaces the rest, and leaves a pencil line to rejoin."
   }
 
   describe_progress(scene)

@@ -8,6 +8,7 @@ test "the quickest trip earns three stars" {
   finish(tab, quickest)
   expect tab.is_visible("Home in 12 minutes") and tab.count(css(".award .earned")) == 3
   expect tab.is_visible("That’s par. No trip across this stream is quicker.")
+  expect tab.count(css("#repair")) == 0
 }
 
 test "a slower trip earns fewer, and doesn't replace the best time" {
@@ -18,6 +19,7 @@ test "a slower trip earns fewer, and doesn't replace the best time" {
   expect tab.is_visible("Home in 14 minutes") and tab.count(css(".award .earned")) == 2
   expect tab.texts(css("#verdict"))
     == ["Dry boots and every marker, but it can be done in 12. Your best is 12."]
+  expect tab.has_text(css("#repair"), "You can repair this trip: move the slider back")
 }
 
 test "coming back with a marker missing isn't a finish" {

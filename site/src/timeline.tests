@@ -11,7 +11,8 @@ test "sliding back shows the water, gates and markers as they were, and keeps th
   expect tally(tab) == ["1", "0/2"] and units(tab) == "7 4 3 4 2 1 6 1 6 1"
   expect spots_with(tab, ".sunk") == [6, 13, 18] and spots_with(tab, ".marker") == [7, 18]
   expect tab.count(css(".hop")) == 4 and tab.count(css(".hop.ahead")) == 3
-  expect message(tab) == "Looking back at minute 1. A hop from here replaces the rest of the route."
+  expect message(tab)
+    == "Looking back at minute 1. The same hop moves the slider on. A new one replaces the rest, and leaves a pencil line to rejoin."
 }
 
 test "sliding past the route's end forecasts the water with the gates as she left them" {

@@ -1,7 +1,7 @@
 import widgets/dialog { Dialog }
 import widgets/shortcuts
 import ../keys
-import ../picture/figures { Flag, Gate, Stone, Surveyor, Tent }
+import ../picture/figures { Cross, Flag, Gate, Stone, Surveyor, Tent }
 
 pub view Help(on.close) {
   <Dialog class="roomy" aria-label="How to play" on.close={on.close()}>
@@ -12,7 +12,7 @@ pub view Help(on.close) {
     <ul>
       <Entry
         title="Trace her hops."
-        text="Drag along the dotted trails, or tap each spot. A hop takes one minute."
+        text="Drag along the dotted trails, or tap each spot. A hop takes one minute. Its arrow shows which way it runs, and the way back is darker."
       >
         <g transform="translate(0 22)"><Surveyor/></g>
       </Entry>
@@ -47,6 +47,20 @@ pub view Help(on.close) {
       >
         <path class="sample-water" d="M -26 12 L 26 -12"/>
         <text>"6"</text>
+      </Entry>
+      <Entry
+        title="Repair a route."
+        text="Move the slider back. The same hop just moves it on, but a new one replaces the rest, and the old route stays as a blue pencil line. A line that’s finished or longer is kept instead."
+      >
+        <path class="sample-pencil" d="M -30 18 Q -14 -30 30 -16 M -10 -21 L 0 -16 L -3 -6"/>
+        <path class="sample-route" d="M -30 18 Q 0 2 30 18"/>
+      </Entry>
+      <Entry
+        title="Rejoin the pencil line."
+        text="Once she’s back on it, Rejoin or J takes its hops at their new minutes. You’re told first how that ends, and a cross marks where the water stops her."
+      >
+        <Stone outlook={:dry_for(1)}/>
+        <Cross/>
       </Entry>
     </ul>
     <details>
