@@ -1,5 +1,6 @@
 import json
-import test_tabs { BoundingBox, BrowserTab, css, open_blank_tab }
+import test_tabs { BoundingBox, BrowserTab, css, open_blank_tab, wait }
+import ./first_ford { finish, hop, message }
 import ./maps/atlas { MapId, Survey }
 import ./rules/scene { Scene }
 
@@ -91,4 +92,54 @@ test "whichever stone she's on, and either way up, she hides neither its number 
     expect overlaps(tab, "#spot-{spot} .countdown", her_parts) == []
     expect overlaps(tab, ".countdown", "{her_parts}:not(.carried)") == []
   }
+}
+
+test "on a phone, Last Light is repaired from 44 minutes to 42 by two taps" {
+  set_time_limit(120s)
+  slow = quickest_on(:last_light)[..4] + quickest_on(:last_light)[2..]
+  expect slow[1..7] == [21, 10, 11, 10, 11, 3]
+  tab = open_traced(:last_light, slow[..44])
+  finish(tab, [slow[44]])
+  expect tab.is_visible("Home in 44 minutes")
+
+  // A tap beside the score closes it.
+  tab.finger_down(css("dialog"), 20.0, -40.0)
+  tab.finger_up()
+  tab.type("Time", "3")
+  before = tab.bounding_box(css("#map"))
+  tab.tap(css("#spot-3"))
+  expect message(tab) == "Rejoin, and she’s home at minute 42."
+  expect tab.count(css(".sketched")) == 44 and tab.bounding_box(css("#map")) == before
+  tab.tap("Rejoin")
+  wait(1s)
+  expect tab.is_visible("Home in 42 minutes") and tab.count(css(".award .earned")) == 3
+  expect tab.count(css(".hop .arrow")) == 42 and tab.bounding_box(css("#map")) == before
+}
+
+fn expect_bar_fits(tab: BrowserTab, map: BoundingBox) {
+  expect tab.bounding_box(css("#map")) == map
+    and not tab.overflows_horizontally(css("html, footer"))
+  expect overlaps(tab, "#message", "#map, .tally, footer button, .par") == []
+  expect overlaps(tab, ".news > *", "#map, .tally, .buttons") == []
+}
+
+test "in any window, a repair's messages fit beside the buttons, and don't move the map" {
+  set_time_limit(120s)
+  tab = open_traced(:first_ford, quickest_on(:first_ford), window: windows[each(0..windows.size)])
+  map = tab.bounding_box(css("#map"))
+  tab.type("Time", "4")
+  expect_bar_fits(tab, map)
+
+  // The first of these brings an offer, and the second a refusal beside its button.
+  for number in [11, 13] {
+    hop(tab, [number])
+    expect_bar_fits(tab, map)
+  }
+
+  tab.click("Rejoin")
+  expect_bar_fits(tab, map)
+
+  // The keys still work, though the button that had the focus has gone.
+  tab.press("ctrl+z")
+  expect tab.is_visible("Rejoin")
 }

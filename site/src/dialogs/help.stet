@@ -59,7 +59,7 @@ pub view Help(on.close) {
         title="Rejoin the pencil line."
         text="Once she’s back on it, Rejoin or J takes its hops at their new minutes. You’re told first how that ends, and a cross marks where the water stops her."
       >
-        <Stone outlook={:dry_for(1)}/>
+        <Stone outlook={:dry_until_flood}/>
         <Cross/>
       </Entry>
     </ul>

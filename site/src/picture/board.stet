@@ -108,7 +108,9 @@ view SpotButton(spot: Size) {
     if game.notice is some(:refused(_, refused, _)) and refused == spot {
       <circle class="refused" r="26"/>
     }
-    if game.offer?.ending == Ending.stopped(spot) { <Cross/> }
+    if game.offer?.ending == Ending.stopped(spot) {
+      <Cross has_number={game.scene.outlook(spot) is :dry_for(_)}/>
+    }
     if @gain != 0 { <Gain minutes={@gain}/> }
   </g>
 }

@@ -75,12 +75,14 @@ pub view Surveyor(carried: Int = 0) {
   <path class="hat" d="M -11 -37 L -6 -40 Q -6 -47 0 -47 Q 6 -47 6 -40 L 11 -37 Z"/>
 }
 
-// Crosses out a spot. Its middle is left open for a stone's number.
-const cross_arms = "M -22 -22 L -10 -10 M 22 -22 L 10 -10 M -22 22 L -10 10 M 22 22 L 10 10"
-
-pub view Cross() {
-  <path class="cross-edge" d={cross_arms}/>
-  <path class="cross" d={cross_arms}/>
+// Crosses out a spot. If that shows a number, the cross is left open in the middle.
+pub view Cross(has_number: Bool = false) {
+  gap = if has_number { 10 } else { 0 }
+  arms = [(-1, -1), (1, -1), (-1, 1), (1, 1)]
+    .map(((x, y)) => "M {x * 22} {y * 22} L {x * gap} {y * gap}")
+    .join(" ")
+  <path class="cross-edge" d={arms}/>
+  <path class="cross" d={arms}/>
 }
 
 // A tag for the minutes that a stone would gain or lose.
