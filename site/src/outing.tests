@@ -3,14 +3,22 @@ import ./rules/solver { quickest_finish }
 type Few = Int where 0 <= it < 6
 
 // `back` is how many minutes the slider is moved first, and `way` picks one of her neighbors.
-type Move = hop(way: Few) | hop_from_earlier(back: Few, way: Few) | finish | undo | start_over
+type Move =
+  | hop(way: Few)
+  | hop_from_earlier(back: Few, way: Few)
+  | finish
+  | rejoin
+  | undo
+  | start_over
 
 // What the map should show. The model is a list of these, with the latest last.
 data Drawing { route: List<Size>, line: List<Size>? = none }
 
 const plover_flats = Outing(:survey(:plover_flats))
 
-test "Undo brings back each earlier route in turn, with its pencil line" (moves: List<Move>) {
+test "the route, the line and the offer match a model, and Undo brings each back" (
+  moves: List<Move>,
+) {
   var played = plover_flats
   var model: List<Drawing> = [Drawing { route: played.trip.route }]
   for move in moves {
@@ -21,6 +29,11 @@ test "Undo brings back each earlier route in turn, with its pencil line" (moves:
         for to in quickest_finish(played.trip) else [] {
           pick(edit played, edit model, played.trip.minutes(), to)
         }
+      }
+      :rejoin => {
+        rejoined = model[model.size - 1].after_rejoin()
+        expect played.rejoin(played.trip.minutes()) == (rejoined is not none)
+        if rejoined is some(drawing) { model.push(drawing) }
       }
       :undo => {
         expect played.take_back() == (model.size > 1)
@@ -34,6 +47,8 @@ test "Undo brings back each earlier route in turn, with its pencil line" (moves:
 
     expect Drawing { route: played.trip.route, line: played.pencil?.route } == model[model.size - 1]
     expect played.can_undo() == (model.size > 1)
+    expect played.offer(played.trip.minutes())?.trip.route
+      == model[model.size - 1].after_rejoin()?.route
   }
 }
 
@@ -57,6 +72,30 @@ fn Drawing.after_hop(self, minute: Minute, to: Size) -> Drawing {
   if is_finished(route) { return Drawing { route } }
   stays = @line is some(line) and (is_finished(line) or line.size > @route.size)
   Drawing { route, line: if minute + 1 < @route.size and not stays { @route } else { @line } }
+}
+
+// It's none if there's no offer.
+fn Drawing.after_rejoin(self) -> Drawing? {
+  (line, valley) = (try @line, plover_flats.trip.valley)
+  var ways = List<List<Size>>()
+  for visit in reverse 0..line.size {
+    if line[visit] != @route.last() { continue }
+    var route = @route
+    for spot in line[visit + 1..] {
+      if is_finished(route) or not valley.is_dry(spot, route.size, valley.flips(route)) { break }
+      route.push(spot)
+    }
+
+    ways.push(route)
+  }
+
+  // The sorts are stable, and the latest visit comes first.
+  soonest = ways.filter(route => is_finished(route)).sorted_by(route => route.size)
+  fullest = ways.sorted_by(route => valley.markers.count(marker => not route.has(marker)))
+  ranked = soonest + fullest
+  chosen = try ranked.first()
+  if chosen == @route { return none }
+  Drawing { route: chosen, line: if is_finished(chosen) { none } else { @line } }
 }
 
 // First Ford's diagram is in first_ford.tests.
