@@ -58,13 +58,7 @@ pub fn Outing.resume(map: MapId, route: [Size], line: [Size]) -> Outing {
   }
 
   var resumed = Outing(map)
-  var trip = resumed.trip
-  for minute in 1..route.size {
-    invariant if is_allowed { trip.route == route[..minute] }
-
-    trip.hop(route[minute]) catch _ { break }
-  }
-
+  trip = Trip.as_far_as_allowed(resumed.trip.valley, route)
   resumed.redraw(trip, if line.size > 1 { Trip.along(trip.valley, line) } else { none })
   for minute in 0..trip.minutes() {
     resumed.history.record(Step(trip.until(minute), resumed.pencil))

@@ -28,20 +28,31 @@ pub fn Trip.new(take valley: Valley) -> Trip {
   Trip { valley, route: [camp] }
 }
 
+// Sets out from camp on a route's hops, and stops at the first that's refused.
+pub fn Trip.as_far_as_allowed(valley: Valley, route: [Size]) -> Trip {
+  claim identical(result.valley, valley)
+  claim every minute in 1..result.route.size { route.get(minute) == result.route[minute] }
+  claim if is_trip(valley, route) { result.route == route }
+
+  var trip = Trip(valley)
+  for minute in 1..route.size {
+    invariant identical(trip.valley, valley) and trip.route.size == minute
+    invariant every done in 1..minute { route.get(done) == trip.route[done] }
+    invariant if is_trip(valley, route) { trip.route == route[..minute] }
+
+    trip.hop(route[minute]) catch _ { break }
+  }
+
+  trip
+}
+
 // Returns none unless the rules allow the whole route, from camp.
 pub fn Trip.along(valley: Valley, route: [Size]) -> Trip? {
   claim (result is not none) == is_trip(valley, route)
   claim if result is some(trip) { trip.route == route and identical(trip.valley, valley) }
 
-  if route.first() != valley.camp { return none }
-  var trip = Trip(valley)
-  for minute in 1..route.size {
-    invariant trip.route == route[..minute] and identical(trip.valley, valley)
-
-    trip.hop(route[minute]) catch _ { return none }
-  }
-
-  trip
+  trip = Trip.as_far_as_allowed(valley, route)
+  if trip.route == route { trip } else { none }
 }
 
 pub fn Trip.minutes(self) -> Minute { @route.size - 1 }

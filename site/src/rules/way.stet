@@ -53,13 +53,27 @@ pub fn Way.choose(start: Trip, line: Trip) -> Way? {
 
   var best: Way? = none
   for visit, spot in line.route {
+    invariant (best is none) == not line.route[..visit].has(start.here())
+    invariant if best is some(chosen) { chosen.visit < visit and chosen.follows(start, line) }
+    invariant every tried in 0..visit {
+      if line.route[tried] == start.here() {
+        best is some(chosen) and chosen.is_preferred_to(Way(start, line, tried))
+      }
+    }
+
     if spot != start.here() { continue }
     way = Way(start, line, visit)
-    if best is some(earlier) and earlier.cost() < way.cost() { continue }
+    if best is some(earlier) and earlier.beats(way) { continue }
     best = way
   }
 
   best
+}
+
+fn Way.beats(self, later: Way) -> Bool {
+  claim if @visit < later.visit { result == @is_preferred_to(later) }
+
+  @cost() < later.cost()
 }
 
 fn Way.cost(self) -> (Int, Int) {
