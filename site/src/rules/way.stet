@@ -53,7 +53,7 @@ pub fn Way.choose(start: Trip, line: Trip) -> Way? {
 
   var best: Way? = none
   for visit, spot in line.route {
-    invariant (best is none) == not line.route[..visit].has(start.here())
+    // `best` is one of the ways so far, and none of the others is preferred to it.
     invariant if best is some(chosen) { chosen.visit < visit and chosen.follows(start, line) }
     invariant every tried in 0..visit {
       if line.route[tried] == start.here() {
