@@ -157,3 +157,16 @@ test "the melt counts as water" {
   expect offer(tab) == "Rejoin, and the water stops her at minute 20."
   expect spots_with(tab, ".cross") == [21]
 }
+
+test "the offer comes as Play passes the route's end, and taking it stops Play" {
+  tab = open_tab("/")
+  hop(tab, quickest[..4])
+  hop_from(tab, 0, [21, 15])
+  tab.click("Play")
+  expect offer(tab) is none
+  wait(1s)
+  expect offer(tab) == "Rejoin, and the pencil line runs out at minute 6."
+  tab.press("j")
+  wait(1s)
+  expect tally(tab) == ["6", "1/2"]
+}

@@ -52,7 +52,7 @@ test "a pick that repeats the route's next hop or two only moves the slider on" 
   tab.type("Time", from)
   finish(tab, [pick])
   expect tab.value("Time") == landing and tab.count(css(".hop")) == 12
-  expect tab.count(role(:dialog)) == 0
+  expect tab.count(role(:dialog)) == 0 and tab.count(css(".pencil")) == 0
   tab.click("Undo")
   expect tally(tab)[0] == "11" and spots_with(tab, ".ring") == [15, 19]
 }

@@ -143,6 +143,18 @@ test "a drag traces a route until the button is let go, in a window of any shape
   expect tally(tab) == ["4", "1/2"]
 }
 
+test "a drag along the route only moves the slider, until it turns off" {
+  tab = open_tab("/")
+  hop(tab, quickest[..5])
+  tab.type("Time", "0")
+  point_at(tab, [15])
+  tab.pointer_down()
+  point_at(tab, [16, 7])
+  expect tally(tab)[0] == "2" and tab.count(css(".hop")) == 5 and tab.count(css(".sketched")) == 0
+  point_at(tab, [10])
+  expect tally(tab)[0] == "3" and tab.count(css(".hop")) == 3 and tab.count(css(".sketched")) == 5
+}
+
 test "a finger traces a route, and an interrupted touch keeps what it traced" {
   tab = open_tab("/")
   tab.resize(390, 800)
