@@ -22,7 +22,7 @@ It's written in Stet, whose pages are experimental. It has only been tried in Ch
 
 ### Repairing a route
 
-- **The pencil line** is the old route, whole from camp, once a pick has replaced the rest of it. A line that's already there stays instead if it's a finished trip, or has more hops than the old route. It goes when she gets home, and at Start over. It never flips a gate, fetches a marker or earns a score, and hints, the stones' numbers and the forecast ignore it.
+- **The pencil line** is the old route, whole from camp, once a pick has replaced the rest of it. It's thin and blue, and lies under the route. A line that's already there stays instead if it's a finished trip, or has more hops than the old route. It goes when she gets home, and at Start over. It never flips a gate, fetches a marker or earns a score, and hints, the stones' numbers and the forecast ignore it.
 - **Each visit that the line makes to her spot gives one way on:** its later hops, judged afresh at their new minutes and with the gates as she'd now leave them. A way ends when she's home, before a refused hop, or where the line ends. The one that gets her home soonest is chosen, or else the one that leaves fewest markers to fetch. Ties go to the latest visit.
 - **Rejoin, or J,** is offered if that way has any hops and the slider is exactly at the route's end, even as Play passes it. The message says how the way ends, and at what minute. If the water or the melt stops her, the spot that she couldn't land on is crossed out. A hint or a refusal takes the message's place, and the button and the cross stay. Rejoin keeps the route so far and takes all of the way's hops, and a finish counts like any other.
 - **Undo** takes back a whole Rejoin, and always puts the pencil line back as it was. It takes back a pick of two hops one at a time, and the line that the pick left stays until both are undone.
@@ -49,6 +49,14 @@ The claims are in site/src: in rules/, maps/ and outing.stet. They're about call
 - The trip that's being played is on the map that's open, even after Undo. That the address opens the right map is only tested.
 - A map that's opened with the route of any trip across it has that very route. Keeping the route in the browser is only tested.
 
+**The pencil line and Rejoin**
+- A pick whose hops only repeat the route changes nothing, not even what Undo does next. Nor does a refused pick. Any other from an earlier minute replaces the rest, and leaves the pencil line that's described above.
+- A pencil line is always a route that the rules allow from camp, on the map that's open. There's none once she's home, or after Start over.
+- There's an offer just when the slider is at the route's end and the chosen way has a hop. No other visit's way is preferred to that one, by the order given above.
+- Rejoin does just what its offer holds: it keeps the route so far, adds the line's hops after a visit to her spot, and ends at the offer's minute, home or not as offered. Putting the offer into words, and drawing its cross, are only tested.
+- Every hop that Rejoin takes is dry at its new minute, given the gates flipped so far. It stops only when she's home, the line ends, or the line's next spot is under water.
+- A saved line comes back whole or not at all, and whatever it holds, it adds no hop to the saved route, and takes none from one that the rules allow. The gates, the markers and the score are those of the route alone.
+
 **The slider**
 - The scene worked out for a minute has the map, the route and the gates as they stood then, and that minute's water. Past the route's end, the gates are as she left them.
 - In a scene, a stone's number is exactly how long it stays dry, and a gate's preview is exactly how many minutes a flip would add to that or take from it. Drawing the scene is only tested.
@@ -74,7 +82,7 @@ Any edit by hand that doesn't make an entry bad is believed. An entry's par isn'
 A slip in one of these would be a panic. That none happens is only tested.
 
 - While a map is laid out: that its channels run downhill, that each spot's neighbors and the junction that feeds each stone are on the map, and that the plan can reach each place that it makes for. It's tried on generated sizes, dates and seeds, negative ones too, and on the first draft of every daily map from 2027 to 2036.
-- On Undo: that the rules allow the earlier route.
+- On Undo: that the rules allow the earlier route and its pencil line.
 
 ### Only tested
 
@@ -83,16 +91,17 @@ A slip in one of these would be a panic. That none happens is only tested.
 - That a map has as many gates and markers as it should.
 - That a map can't be finished without flipping a gate. It's tested for the nine surveys and twenty uncharted maps, and for the rest it's only the builder's aim.
 - That each stone is laid in its own channel, and each gate's deck on its own gate.
-- That Undo brings back each earlier route in turn. It remembers the last 1,000.
+- That Undo brings back each earlier route in turn, with its pencil line, and takes back a Rejoin in one step. It remembers the last 1,000.
 - That looking changes nothing, and shows what a mouse does. It's tried on each spot of the first survey, with the slider before, at and beyond the route's end.
 - The gestures and keys, and all that the page draws and says. The page tests compare the first survey, and the second, where one gate feeds another, with answers that were worked out by hand. On the largest survey, a daily map and an uncharted one, they play the quickest trip, and compare the stones with the rules after each flip.
 - That on each survey the slider's par, gate marks and flags keep clear of each other, and the units of water can be read at 360 by 640. On two surveys, that she doesn't hide the number of the stone under her. A gate's preview may cover some units while it shows.
+- That the offer and the message for looking back fit in four windows, from 320 by 568 up, and don't move the map. That each hop of the first survey's trip has an arrowhead that points its way. How plainly the pencil line differs from the route, and the way back from the way out, was only judged from pictures.
 
 Nobody has listened to the sound, or tried the page with a screen reader or on a real phone. The page refuses a held finger's menu and text selection, but no test covers that, since the tests' browser never offers them.
 
 ## The code
 
-In site/src, rules/ has the water, the trip, the solver and the score, and maps/ builds the maps. outing.stet ties a map to the trip across it. None of those has vars or views. game.stet holds the game in progress, notebook.stet keeps its route in the browser, picture/ draws the map, and the rest is the bars and dialogs round it.
+In site/src, rules/ has the water, the trip, the ways on from a pencil line, the solver and the score, and maps/ builds the maps. outing.stet ties a map to the trip across it and its pencil line. None of those has vars or views. game.stet holds the game in progress, notebook.stet keeps its route and line in the browser, picture/ draws the map, and the rest is the bars and dialogs round it.
 
 The page uses Stet's look, icons, dialogs, toasts, shortcuts and extra/undo. It leaves these parts:
 
