@@ -244,7 +244,7 @@ test "the tip beside the gate and the help both tell of holding, and the tip fit
   expect tab.has_text(css("#tip"), "hold a finger")
   for (width, height) in [(844, 390), (768, 1024), (360, 640)] {
     tab.resize(width, height)
-    (tip, room) = (tab.bounding_box(css("#tip")), tab.bounding_box(css("footer > p")))
+    (tip, room) = (tab.bounding_box(css("#tip")), tab.bounding_box(css(".news > p")))
     expect tip.y + tip.height <= room.y + room.height + 1.0
   }
 
