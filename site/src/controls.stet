@@ -14,8 +14,10 @@ live message = if game.notice is some(notice) {
   narration.narrate(game.scene, game.trip)
 }
 
-live is_teaching =
-  game.map == :survey(:first_ford) and game.notice is none and game.offer is none and game.minute == game.trip.minutes()
+live is_teaching = game.map == :survey(:first_ford)
+  and game.notice is none
+  and game.offer is none
+  and game.minute == game.trip.minutes()
 
 live is_trouble = game.notice is some(:refused(_, _, _)) or game.scene.trip.is_stranded()
 

@@ -77,7 +77,9 @@ fn open(id: MapId) {
   show_latest()
 }
 
-fn as_left(id: MapId) -> Outing { Outing.resume(id, notebook.route_on(id), notebook.pencil_on(id)) }
+fn as_left(id: MapId) -> Outing {
+  Outing.resume(id, notebook.route_on(id), notebook.pencil_on(id))
+}
 
 task keep_route {
   restart on @map, @trip.route, @pencil?.route

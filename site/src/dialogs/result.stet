@@ -20,7 +20,9 @@ pub view Result() {
         if @best is some(best) and best.minutes < @score.minutes { " Your best is {best.minutes}." }
       </p>
       if @score.minutes > @score.par {
-        <p id="repair">"You can repair this trip: move the slider back, change a part, and rejoin the rest."</p>
+        <p id="repair">
+          "You can repair this trip: move the slider back, change a part, and rejoin the rest."
+        </p>
       }
       <div class="row">
         <button on.click={game.replay()}>"Watch the trip"</button>

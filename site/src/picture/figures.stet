@@ -81,6 +81,7 @@ pub view Cross(has_number: Bool = false) {
   arms = [(-1, -1), (1, -1), (-1, 1), (1, 1)]
     .map(((x, y)) => "M {x * 22} {y * 22} L {x * gap} {y * gap}")
     .join(" ")
+
   <path class="cross-edge" d={arms}/>
   <path class="cross" d={arms}/>
 }
