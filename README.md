@@ -16,7 +16,7 @@ It's written in Stet, whose pages are experimental. It has only been tried in Ch
 - **Hold a finger on a spot for half a second to look,** as a mouse does by pointing. It may wobble, or slide on to other spots, and lifting it never hops. Looking never changes the route, the pencil line, the slider's minute or what Undo does next. What it showed stays, and follows the slider, until the map is next touched, the route changes or another map opens, or the mouse or a key turns to another spot.
 - **A finger that lifts sooner** is a tap, and hops then. One that slides off its spot sooner is a drag from that spot, and one that's interrupted does nothing. A touch that begins on the surveyor, or the spot under her, is always a drag, and a drag may pause. Once a finger has landed on a spot, any other is ignored until it lifts.
 - **The slider** shows the water at any minute of the route, and forecasts it beyond. From an earlier minute, a pick that only repeats the route's next hop or two just moves the slider on, with no sound, no score and no step for Undo. Any other replaces the rest of the route, and leaves a pencil line (see below). An arrowhead on each hop shows which way it runs, and where the route doubles back, the way back is a darker red.
-- **Par** is the quickest trip. It earns three stars, up to four minutes more earns two, and any other finish earns one. Hints are free.
+- **Par** is the quickest trip. It earns three stars, up to four minutes more earns two, and any other finish earns one. Hints are free. The score's Close button does what Escape does, and leaves the route as it is.
 - **Maps** has nine surveys, one for each day, and any number of uncharted ones. The address names the map, so it can be shared. The browser keeps your best times, and each map opens with its route as you left it, finished or not. Undo then takes that route back a hop at a time, but has forgotten any that it replaced. If two tabs play one map, the route that changed last is kept, with its pencil line.
 - **A saved best time is bad** if it can't be read, its par is under 1, or its minutes are under its own par. It counts for nothing, and the others count as usual. While any is bad, or the logbook can't be read at all, the page says so once per load. The next finish is saved with all the good ones and none of the bad. If a map is listed twice, its quickest good time counts.
 
@@ -27,6 +27,13 @@ It's written in Stet, whose pages are experimental. It has only been tried in Ch
 - **Rejoin, or J,** is offered if that way has any hops and the slider is exactly at the route's end, even as Play passes it. The message says how the way ends, and at what minute. If the water or the melt stops her, the spot that she couldn't land on is crossed out. A hint or a refusal takes the message's place, and the button and the cross stay. Rejoin keeps the route so far and takes all of the way's hops, and a finish counts like any other.
 - **Undo** takes back a whole Rejoin, and always puts the pencil line back as it was. It takes back a pick of two hops one at a time, and the line that the pick left stays until both are undone.
 - **The browser keeps each map's line.** Once a map is reopened, Undo leaves that line alone, even back in camp, where Start over still clears it. A saved line is dropped, without a word and at no cost to the route, if it can't be read, has no hops or isn't allowed from camp, or if the saved route is finished.
+
+### Turning the gates
+
+- **"Turn the gates", in Maps,** opens the turned version of the map that's open, where every gate starts the other way. Its channels, stones, markers, camp and melt are the same. It has its own par, and may be easier or need no gate. The card shows that version's stars and best time. On a turned map it reads "Turn the gates back", and is the ordinary map's card.
+- **Its address** is the ordinary name and `-turned`, as in `?map=first-ford-turned`, `?map=2027-01-08-turned` or `?map=7-turned`. Its title ends in ", turned".
+- **Each version has its own best time, route and pencil line,** and playing one never changes the other's. First Ford's tips are for the ordinary map only. "Next map" leads where it does from the ordinary map, and turned maps play no part in which survey opens without a link.
+- **A map has no turned version if no trip would get her home on it,** since every map has to have a trip that works. That's so of Five Gates, and of about one daily or uncharted map in thirteen. The card then says so, and isn't a link. The turned address opens the ordinary map as it was left, with a warning that says why.
 
 ## The rules
 
