@@ -48,6 +48,22 @@ test "the trip can be watched from the start, and its score opened again" {
   expect tab.is_visible("Home in 12 minutes")
 }
 
+test "Close does what Escape does, and the focus still starts at Next map" {
+  (tab, escaped) = (open_tab("/"), open_tab("/", browser: "other"))
+  for page in [tab, escaped] { finish(page, [21, 15] + quickest) }
+  expect tab.is_focused("Next map")
+  tab.click("Close")
+  escaped.press("escape")
+  expect tab.count(role(:dialog)) == 0 and tab.screen() == escaped.screen()
+  expect tally(tab) == ["14", "2/2"] and tab.count(css(".hop")) == 14
+
+  // The keys work again, and so does the slider.
+  tab.press("ctrl+z")
+  expect tally(tab) == ["13", "2/2"]
+  tab.type("Time", "3")
+  expect message(tab).starts_with("Looking back at minute 3.")
+}
+
 test "a drag that the score interrupts doesn't go on afterward" {
   set_time_limit(120s)
   tab = open_tab("/")

@@ -9,6 +9,7 @@ pub view Result() {
 
   <Dialog aria-label="Your score" on.close={game.show_result(false)}>
     <div class="result">
+      <button class="ghost close" on.click={game.show_result(false)}>"Close"</button>
       <p class="award"><Stars count={@score.stars()}/></p>
       <h2>"Home in {@score.minutes} minutes"</h2>
       <p id="verdict">
