@@ -30,6 +30,10 @@ pub fn Puzzle.solve(take valley: Valley) -> Puzzle? {
   if best.is_home() { Puzzle { best } } else { none }
 }
 
+// The map with every gate starting the other way. Its stones weren't raised for that, so there may
+// be no trip that works, and then it's none.
+pub fn Puzzle.turned(self) -> Puzzle? { Puzzle.solve(@best.valley.turned()) }
+
 pub fn Puzzle.par(self) -> Int { @best.minutes() }
 
 pub fn Puzzle.start(self) -> Trip {

@@ -40,6 +40,30 @@ pub data Valley {
   flood_minute: Minute,
 } where camp < spots.size and spots.all(spot => spot.fits(spots.size, stream.junctions.size))
 
+pub fn Valley.turned(self) -> Valley {
+  claim result.is_turned_from(self)
+
+  Valley { ..self, stream: @stream.turned() }
+}
+
+// Whether every gate starts on the other side, and nothing else differs.
+pub spec fn Valley.is_turned_from(self, ordinary: Valley) -> Bool {
+  identical(@spots, ordinary.spots)
+    and @camp == ordinary.camp
+    and @markers == ordinary.markers
+    and @flood_minute == ordinary.flood_minute
+    and @stream.first_melt == ordinary.stream.first_melt
+    and @stream.junctions.size == ordinary.stream.junctions.size
+    and every at, before in ordinary.stream.junctions {
+      after = @stream.junctions[at]
+      after.place == before.place and match before.outlet {
+        :gate(left, right, :left) => after.outlet == :gate(left, right, :right)
+        :gate(left, right, :right) => after.outlet == :gate(left, right, :left)
+        else => after.outlet == before.outlet
+      }
+    }
+}
+
 // The gates that a route flips, once for each time that it lands on one.
 pub fn Valley.flips(self, route: [Size]) -> List<Size> {
   claim every gate: Size { result.count(flip => flip == gate) == @landings(gate, route) }

@@ -31,6 +31,11 @@ pub fn Junction.leads_to(self, side: Side) -> Size? {
   }
 }
 
+fn Junction.turned(self) -> Junction {
+  :gate(left, right, first_open) = @outlet else return self
+  Junction { ..self, outlet: :gate(left, right, first_open.other()) }
+}
+
 // A channel is known by the junction that it leaves, and the side that it leaves on.
 pub data Channel { from: Size, side: Side }
 
@@ -68,6 +73,11 @@ fn runs_downhill(junctions: [Junction]) -> Bool {
 
 // The glacier feeds junction 0, and each channel leads to a later junction.
 pub data Stream { junctions: List<Junction>, first_melt: Units } where runs_downhill(junctions)
+
+// The same stream, with every gate starting the other way.
+pub fn Stream.turned(self) -> Stream {
+  Stream { ..self, junctions: @junctions.map(junction => junction.turned()) }
+}
 
 // The glacier gives one more unit with each minute of the afternoon.
 pub fn Stream.melt(self, minute: Minute) -> Units { @first_melt + minute }

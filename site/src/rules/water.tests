@@ -24,3 +24,8 @@ test "a flipped gate drains one branch and swells the other" {
 }
 
 test "a gate that's flipped twice is as it was" { expect units(3, [1, 1]) == units(3, []) }
+
+test "a turned stream runs as if its gate had been flipped once more" (minute: u8) {
+  expect braid().turned().flow(minute, []) == braid().flow(minute, [1])
+  expect braid().turned().flow(minute, [1]) == braid().flow(minute, [])
+}
