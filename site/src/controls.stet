@@ -1,6 +1,7 @@
 // The bar under the map.
 import icons { Icon }
 import ./game
+import ./maps/version { Version }
 import ./narration
 import ./timeline { Timeline }
 
@@ -14,7 +15,7 @@ live message = if game.notice is some(notice) {
   narration.narrate(game.scene, game.trip)
 }
 
-live is_teaching = game.map == :survey(:first_ford)
+live is_teaching = game.map == Version.ordinary(:survey(:first_ford))
   and game.notice is none
   and game.offer is none
   and game.minute == game.trip.minutes()

@@ -51,6 +51,7 @@ pub fn choose(tab: BrowserTab, name: Str) {
   tab.click(css(".cards a", showing: name))
 }
 
+pub fn title(tab: BrowserTab) -> Text { tab.texts(css("#map-title"))[0] }
 pub fn message(tab: BrowserTab) -> Text { tab.texts(css("#message"))[0] }
 
 // The minute that's showing, and the markers that she has by then.

@@ -4,6 +4,7 @@ import router
 import storage
 import widgets/toasts
 import ./maps/atlas { MapId, Survey }
+import ./maps/version { Version }
 import ./narration { Notice }
 import ./notebook
 import ./outing { Outing }
@@ -54,31 +55,44 @@ pub live hinted_spot = if @notice is some(:hint(advice) | :last_chance(advice)) 
 }
 
 // Without a link to a map, the player gets the first survey that they haven't finished.
-fn linked_map() -> MapId {
-  unfinished = Survey.all.first_where(survey => best_score(:survey(survey)) is none)
-  MapId.from_slug(@linked_slug else "") else :survey(unfinished else :first_ford)
+fn linked_map() -> Version {
+  surveys = Survey.all.map(survey => Version.ordinary(:survey(survey)))
+  unfinished = surveys.first_where(survey => best_score(survey) is none)
+  Version.from_slug(@linked_slug else "") else unfinished else surveys[0]
 }
 
 task follow_address {
   restart on @linked_slug
 
-  if @linked_slug is some(slug) and MapId.from_slug(slug) is none {
+  if @linked_slug is some(slug) and Version.from_slug(slug) is none {
     toasts.show("That link doesn’t lead to a map.", kind: :warning)
   }
 
-  if linked_map() != @map { open(linked_map()) }
+  wanted = linked_map()
+  if wanted != @map { open(wanted) }
+  if wanted.is_turned and not @map.is_turned {
+    toasts.show(
+      "That map has no way home with its gates turned, so this is the ordinary one.",
+      kind: :warning,
+    )
+  }
 
   // The address always names the map, so that it can be shared, and Back can return to it.
   if @linked_slug != @map.slug() { router.replace("?map={@map.slug()}") }
 }
 
-fn open(id: MapId) {
-  @outing = as_left(id)
+fn open(wanted: Version) {
+  @outing = as_left(wanted)
   show_latest()
 }
 
-fn as_left(id: MapId) -> Outing {
-  Outing.resume(id, notebook.route_on(id), notebook.pencil_on(id))
+// If there's no such turned version, it's the ordinary map, with that one's own route and line.
+fn as_left(wanted: Version) -> Outing {
+  resume(wanted) else resume(Version.ordinary(wanted.id)) else panic("an ordinary map always opens")
+}
+
+fn resume(wanted: Version) -> Outing? {
+  Outing.resume(wanted, notebook.route_on(wanted), notebook.pencil_on(wanted))
 }
 
 task keep_route {
@@ -88,7 +102,7 @@ task keep_route {
 }
 
 pub fn any_uncharted() -> MapId { :uncharted(u32(Random.below(1_000_000))) }
-pub fn best_score(id: MapId) -> Score? { @logbook.value.best.get(id.slug()) }
+pub fn best_score(played: Version) -> Score? { @logbook.value.best.get(played.slug()) }
 
 // Hops to a spot that's one or two hops away. If either hop is refused, she takes neither.
 pub fn go_to(goal: Size) {

@@ -1,9 +1,7 @@
-import test_tabs { BrowserTab, css, open_blank_tab, open_tab, role, wait }
-import ./first_ford { choose, finish, hop, quickest, tally }
+import test_tabs { css, open_blank_tab, open_tab, role, wait }
+import ./first_ford { choose, finish, hop, quickest, tally, title }
 
 with test_tabs
-
-fn title(tab: BrowserTab) -> Text { tab.texts(css("#map-title"))[0] }
 
 test "another map starts afresh, with nothing to undo or left playing, and Back leaves it" {
   tab = open_tab("/")

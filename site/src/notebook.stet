@@ -1,16 +1,16 @@
-// Keeps each map's route and pencil line in the browser. Every map has keys of its own, so that
-// tabs on different maps never write over each other.
+// Keeps each map's route and pencil line in the browser. Every version of a map has keys of its
+// own, so that tabs on different ones never write over each other.
 import json
 import widgets/toasts
-import ./maps/atlas { MapId }
+import ./maps/version { Version }
 
 var has_failed = false
 
-fn route_key(map: MapId) -> Text { "route/{map.slug()}" }
-fn pencil_key(map: MapId) -> Text { "pencil/{map.slug()}" }
+fn route_key(map: Version) -> Text { "route/{map.slug()}" }
+fn pencil_key(map: Version) -> Text { "pencil/{map.slug()}" }
 
-pub fn route_on(map: MapId) -> List<Size> { load(route_key(map)) }
-pub fn pencil_on(map: MapId) -> List<Size> { load(pencil_key(map)) }
+pub fn route_on(map: Version) -> List<Size> { load(route_key(map)) }
+pub fn pencil_on(map: Version) -> List<Size> { load(pencil_key(map)) }
 
 // It's empty if none was kept, or it can't be read.
 fn load(storage_key: Str) -> List<Size> {
@@ -24,7 +24,7 @@ fn save(storage_key: Str, spots: List<Size>) -> Bool {
 }
 
 // Both are written each time, so that one tab's route is never kept with another's line.
-pub fn keep(map: MapId, route: List<Size>, pencil: List<Size>) {
+pub fn keep(map: Version, route: List<Size>, pencil: List<Size>) {
   is_saved = save(route_key(map), route) and save(pencil_key(map), pencil)
 
   // The player is told once, and not at every hop. Clearing a map says nothing about saving one.

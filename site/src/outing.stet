@@ -1,6 +1,6 @@
 // A map that's open, the trip that's being traced across it, and the pencil line of an earlier one.
 import extra/undo
-import ./maps/atlas { MapId }
+import ./maps/version { Version }
 import ./rules/puzzle { Puzzle }
 import ./rules/routes { can_hop, ends_at_home, is_trip, works }
 import ./rules/score { Logbook, Score }
@@ -9,14 +9,14 @@ import ./rules/water { Minute }
 import ./rules/way { Way }
 
 pub type Outing {
-  pub readonly map: MapId,
+  pub readonly map: Version,
   pub readonly puzzle: Puzzle,
   pub readonly trip: Trip,
   pub readonly pencil: Trip? = none,
   history: undo.History<Step> = undo.History<Step>.new(),
 }
   // The trip is on the map that's open.
-  claim identical(@puzzle, @map.build())
+  claim identical(some(@puzzle), @map.build())
   claim identical(@trip.valley, @puzzle.best.valley)
   // So is any pencil line, and there's none once she's home.
   claim if @pencil is some(line) { identical(line.valley, @trip.valley) and not @trip.is_home() }
@@ -29,35 +29,47 @@ fn Step.new(trip: Trip, pencil: Trip?) -> Step { Step { route: trip.route, penci
 // A hop that wasn't allowed, and the trip that led up to it.
 pub data Refused { trip: Trip, spot: Size, reason: Refusal }
 
-pub fn Outing.new(map: MapId) -> Outing {
-  claim result.map == map and result.trip.route.size == 1 and not result.can_undo()
-  claim result.pencil is none
+// Returns none if the map has no such version.
+pub fn Outing.start(map: Version) -> Outing? {
+  claim (result is none) == (map.build() is none)
+  claim if result is some(fresh) {
+    fresh.map == map
+      and fresh.trip.route.size == 1
+      and not fresh.can_undo()
+      and fresh.pencil is none
+  }
 
-  built = map.build()
+  built = try map.build()
   Outing { map, trip: built.start(), puzzle: built }
 }
 
 // Opens a map with the route and the pencil line that were kept. The rules judge each hop again,
 // since it may have been edited. She stops at the first that they refuse, but a line with such a
 // hop is dropped.
-pub fn Outing.resume(map: MapId, route: [Size], line: [Size]) -> Outing {
-  claim result.map == map
+pub fn Outing.resume(map: Version, route: [Size], line: [Size]) -> Outing? {
+  claim (result is none) == (map.build() is none)
+  claim if result is some(opened) { opened.map == map }
 
   // Any trip across this map comes back whole.
-  spec is_allowed = is_trip(map.build().best.valley, route)
-  claim if is_allowed { result.trip.route == route }
-
-  // Whatever the line is, she takes no hop that isn't the route's.
-  claim every minute in 1..result.trip.route.size { route.get(minute) == result.trip.route[minute] }
-
-  // The line comes back whole too, or not at all.
-  claim if line.size > 1 and is_trip(map.build().best.valley, line) and not result.trip.is_home() {
-    result.pencil is some(kept) and kept.route == line
-  } else {
-    result.pencil is none
+  claim if result is some(opened) and is_trip(opened.puzzle.best.valley, route) {
+    opened.trip.route == route
   }
 
-  var resumed = Outing(map)
+  // Whatever the line is, she takes no hop that isn't the route's.
+  claim if result is some(opened) {
+    every minute in 1..opened.trip.route.size { route.get(minute) == opened.trip.route[minute] }
+  }
+
+  // The line comes back whole too, or not at all.
+  claim if result is some(opened) {
+    if line.size > 1 and is_trip(opened.puzzle.best.valley, line) and not opened.trip.is_home() {
+      opened.pencil is some(kept) and kept.route == line
+    } else {
+      opened.pencil is none
+    }
+  }
+
+  var resumed = try Outing.start(map)
   trip = Trip.as_far_as_allowed(resumed.trip.valley, route)
   resumed.redraw(trip, if line.size > 1 { Trip.along(trip.valley, line) } else { none })
   for minute in 0..trip.minutes() {
@@ -195,7 +207,7 @@ fn Outing.retrace(self, route: [Size]) -> Trip {
 
 // Records the trip's score, if she's home.
 pub fn Outing.enter_in(self, edit logbook: Logbook) {
-  spec valley = @map.build().best.valley
+  spec valley = @puzzle.best.valley
   spec minutes = @trip.route.size - 1
 
   // Any score that changes is this map's, and becomes that of a finished trip across it.
@@ -205,10 +217,13 @@ pub fn Outing.enter_in(self, edit logbook: Logbook) {
         and works(valley, @trip.route)
         and logbook.best.get(name) is some(saved)
         and saved.minutes == minutes
-        and saved.par == @map.build().best.route.size - 1
+        and saved.par == @puzzle.best.route.size - 1
         and saved.par <= minutes
     }
   }
+
+  // Playing one version of a map never changes the other's best time.
+  claim logbook.best.get(@map.other().slug()) == (old logbook).best.get(@map.other().slug())
 
   // A finish always counts.
   claim if works(valley, @trip.route) {

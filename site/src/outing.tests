@@ -14,7 +14,7 @@ type Move =
 // What the map should show. The model is a list of these, with the latest last.
 data Drawing { route: List<Size>, line: List<Size>? = none }
 
-const plover_flats = Outing(:survey(:plover_flats))
+const plover_flats = Outing.start(Version.ordinary(:survey(:plover_flats))) else panic("it opens")
 
 test "the route, the line and the offer match a model, and Undo brings each back" (
   moves: List<Move>,
@@ -101,7 +101,8 @@ fn Drawing.after_rejoin(self) -> Drawing? {
 // First Ford's diagram is in first_ford.tests.
 test "a pick of two hops leaves one pencil line, which stays until both are undone" {
   traced: List<Size> = [15, 16, 7, 11, 5]
-  var played = Outing.resume(:survey(:first_ford), traced, [])
+  var played =
+    Outing.resume(Version.ordinary(:survey(:first_ford)), traced, []) else panic("it opens")
 
   // The last two begin by repeating a hop.
   (from, goal, between) = each<(Minute, Size, Size)>((2, 9, 10), (1, 10, 7), (3, 13, 5))

@@ -1,14 +1,15 @@
 import time
 import widgets/dialog { Dialog }
 import ../game
-import ../maps/atlas { MapId, Survey }
+import ../maps/atlas { Survey }
+import ../maps/version { Version }
 import ../stars { Stars }
 
 fn local_date() -> time.Date { time.date(Clock.now() + 1m * Window.utc_offset_minutes()) }
 
 pub view Maps(on.close) {
-  var daily = MapId.daily(local_date())
-  var uncharted = game.any_uncharted()
+  var daily = Version.ordinary(:daily(local_date()))
+  var uncharted = Version.ordinary(game.any_uncharted())
 
   <Dialog class="roomy" aria-label="Choose a map" on.close={on.close()}>
     <header class="row">
@@ -17,21 +18,21 @@ pub view Maps(on.close) {
     </header>
     <div class="cards">
       for survey in Survey.all {
-        id = MapId.survey(survey)
+        map = Version.ordinary(:survey(survey))
         detail = "{survey.gates.with_noun("gate", "gates")}, {survey.markers} markers"
-        <MapLink id={id} title={id.title()} detail={detail} on.follow={on.close()}/>
+        <MapLink map={map} title={map.title()} detail={detail} on.follow={on.close()}/>
       }
     </div>
     <h3>"Farther afield"</h3>
     <div class="cards">
       <MapLink
-        id={@daily}
+        map={@daily}
         title="Today’s stream"
         detail="The same for everyone"
         on.follow={on.close()}
       />
       <MapLink
-        id={@uncharted}
+        map={@uncharted}
         title="Uncharted"
         detail="A new map each time"
         on.follow={on.close()}
@@ -41,10 +42,10 @@ pub view Maps(on.close) {
   </Dialog>
 }
 
-view MapLink(id: MapId, title: Str, detail: Str, on.follow) {
-  live best = game.best_score(id)
+view MapLink(map: Version, title: Str, detail: Str, on.follow) {
+  live best = game.best_score(map)
 
-  <a href="?map={id.slug()}" aria-current={if id == game.map { "page" }} on.click={on.follow()}>
+  <a href="?map={map.slug()}" aria-current={if map == game.map { "page" }} on.click={on.follow()}>
     <strong>{title}</strong>
     <small>{detail}</small>
     <span class="record">

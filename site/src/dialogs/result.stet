@@ -3,7 +3,7 @@ import ../game
 import ../stars { Stars }
 
 pub view Result() {
-  var next = game.map.next() else game.any_uncharted()
+  var next = game.map.id.next() else game.any_uncharted()
   live score = game.score
   live best = game.best_score(game.map)
 
