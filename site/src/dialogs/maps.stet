@@ -37,9 +37,25 @@ pub view Maps(on.close) {
         detail="A new map each time"
         on.follow={on.close()}
       />
+      <OtherVersion on.follow={on.close()}/>
     </div>
     <p class="muted">"To share a map, send its address."</p>
   </Dialog>
+}
+
+view OtherVersion(on.follow) {
+  live other = game.map.other()
+
+  if game.map.is_turned {
+    <MapLink map={@other} title="Turn the gates back" detail="This map as it was" on.follow={on.follow()}/>
+  } else if game.puzzle.turned() is not none {
+    <MapLink map={@other} title="Turn the gates" detail="Each starts the other way" on.follow={on.follow()}/>
+  } else {
+    <div class="unplayable">
+      <strong>"Turn the gates"</strong>
+      <small>"Not on this map, since she’d have no way home."</small>
+    </div>
+  }
 }
 
 view MapLink(map: Version, title: Str, detail: Str, on.follow) {
