@@ -55,6 +55,12 @@ test "the help explains the pencil line and Rejoin" {
   expect tab.is_visible("Repair a route.") and tab.is_visible("Rejoin the pencil line.")
 }
 
+test "the help explains turned maps" {
+  tab = open_tab("/")
+  tab.click("How to play")
+  expect tab.is_visible("Play it again, turned.") and tab.has_text(css("dialog"), "Turn the gates")
+}
+
 test "the page fits a phone either way up, and a long message doesn't move the map" {
   set_time_limit(120s)
   tab = open_tab("/")

@@ -62,6 +62,12 @@ pub view Help(on.close) {
         <Stone outlook={:dry_until_flood}/>
         <Cross/>
       </Entry>
+      <Entry
+        title="Play it again, turned."
+        text="In Maps, “Turn the gates” opens the same map with every gate starting the other way. It has its own par, best time and route. A few maps can’t be turned, since she’d have no way home."
+      >
+        <Gate downstream={0.0} open={35.0} shut={-35.0}/>
+      </Entry>
     </ul>
     <details>
       <summary>"Keyboard"</summary>
