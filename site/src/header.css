@@ -11,7 +11,8 @@ header {
 h1, p, nav { display: flex; align-items: center; gap: 0.5rem; margin: 0; white-space: nowrap; }
 h1 { font-size: 1.35rem; letter-spacing: 0; }
 h1 :global(svg) { color: #a9f0f5; }
-p { font: italic 1.1rem var(--font-heading); }
+p { font: italic 1.1rem var(--font-heading); white-space: normal; }
+.word { white-space: nowrap; }
 nav { justify-content: end; gap: 0.1rem; }
 button { color: inherit; }
 button:hover { background: #ffffff20; }
@@ -21,7 +22,8 @@ button:focus-visible { outline-color: #a9f0f5; }
   header { grid-template-columns: minmax(0, 1fr) auto; column-gap: 0; padding: 0.3rem 0.4rem 0.3rem 0.75rem; }
   h1 { font-size: 1.05rem; }
   h1 :global(svg) { display: none; }
-  p { font-size: 0.85rem; }
+  /* The stars always have their room, so that earning them can't wrap the title and move the map. */
+  p { display: grid; grid-template-columns: auto 3.2em; justify-content: start; font-size: 0.85rem; }
   nav { grid-area: 1 / 2 / 3; }
   button { padding-inline: 0.5rem; }
 }

@@ -12,7 +12,10 @@ pub view Header() {
   <header>
     <h1><Icon name={icons.mountain_snow}/>"Home Before the Melt"</h1>
     <p id="map-title">
-      {game.map.title()}
+      // A long title wraps between its words, and never inside a date.
+      <span>
+        for i, word in game.map.title().words().list() key i { <span class="word">{word}</span>" " }
+      </span>
       if game.best_score(game.map) is some(best) { <Stars count={best.stars()}/> }
     </p>
     <nav>

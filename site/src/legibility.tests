@@ -1,6 +1,6 @@
 import json
 import test_tabs { BoundingBox, BrowserTab, css, open_blank_tab, wait }
-import ./first_ford { finish, hop, message }
+import ./first_ford { finish, hop, message, title }
 import ./maps/atlas { MapId, Survey }
 import ./rules/scene { Scene }
 
@@ -142,4 +142,48 @@ test "in any window, a repair's messages fit beside the buttons, and don't move 
   // The keys still work, though the button that had the focus has gone.
   tab.press("ctrl+z")
   expect tab.is_visible("Rejoin")
+}
+
+fn earn_three_stars(tab: BrowserTab, slug: Str) {
+  tab.store(:local, "logbook", `{"best":{"` + slug + `":{"minutes":22,"par":22}}}`)
+}
+
+test "in any window, the longest titles and their stars can be read in full" {
+  set_time_limit(120s)
+  slug = each("2027-01-08-turned", "4294967295-turned")
+  tab = open_blank_tab()
+  earn_three_stars(tab, slug)
+  tab.visit("/?map={slug}")
+  expect title(tab).ends_with(", turned") and tab.count(css("#map-title .earned")) == 3
+
+  // The last is the narrowest window whose header has just one row.
+  for (width, height) in windows + [(761, 600)] {
+    tab.resize(width, height)
+    expect not tab.overflows_horizontally(css("html, header, #map-title"))
+    expect overlaps(tab, "#map-title, #map-title .stars", "h1, nav, #map") == []
+  }
+}
+
+test "on a phone, a long title's first stars don't move the map" {
+  tab = open_blank_tab()
+  tab.resize(360, 640)
+  tab.visit("/?map=2027-01-08-turned")
+  before = tab.bounding_box(css("#map"))
+  earn_three_stars(tab, "2027-01-08-turned")
+  expect tab.count(css("#map-title .earned")) == 3 and tab.bounding_box(css("#map")) == before
+}
+
+test "on a phone, the card that turns the gates fits, whatever it says" {
+  set_time_limit(120s)
+  (slug, other) = each(("7", "7-turned"), ("7-turned", "7"), ("4", "4-turned"))
+  tab = open_blank_tab()
+  tab.resize(360, 640)
+  earn_three_stars(tab, other)
+  tab.visit("/?map={slug}")
+  tab.click("Maps")
+  tab.scroll_by(css("dialog"), 0.0, 1000.0)
+  card = tab.bounding_box(css(".cards > *", showing: "Turn the gates"))
+  expect card.x >= 0.0 and card.x + card.width <= 360.0
+  expect card.y >= 0.0 and card.y + card.height <= 640.0
+  expect not tab.overflows_horizontally(css("dialog, .cards > *, .record"))
 }
