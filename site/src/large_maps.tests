@@ -2,15 +2,15 @@
 // page builds its map in JavaScript and the test builds one natively, so those have to agree too.
 import test_tabs { BrowserTab, css, open_tab, wait }
 import ./first_ford { hop, spot, spots_with }
-import ./maps/atlas { MapId }
+import ./maps/version { Version }
 import ./rules/scene { Scene }
 
 with test_tabs
 
 test "the page follows the rules along a large map's quickest trip, and scores it as par" {
   set_time_limit(120s)
-  slug = each("last-light", "2027-01-08", "4294967295")
-  best = (MapId.from_slug(slug) else panic("that names no map")).build().best
+  slug = each("last-light", "2027-01-08", "4294967295", "last-light-turned")
+  best = (Version.from_slug(slug)?.build() else panic("that names no map")).best
   tab = open_tab("/?map={slug}")
   expect_scene(tab, Scene(best, 0))
   for minute in 1..best.route.size {
