@@ -39,7 +39,7 @@ It's written in Stet, whose pages are experimental. It has only been tried in Ch
 
 The glacier gives one more unit of water each minute, and the whole stream feels that at once. An open fork halves its water, with any odd unit going to the stream's left, and a gate sends all of it one way. A stone is under water once its channel carries as many units as the stone is high. Gravel and gates stay dry until the melt, at the slider's end, which covers them all. She can't stand and wait.
 
-A shared address must keep its map. So needing the gates, and a par of 24 or more on a daily or uncharted map, are only the builder's aims, and it settles for the best of 40 drafts. A date up to 1970-01-01 repeats an uncharted map.
+A shared address must keep its map. So needing the gates, and a par of 24 or more on a daily or uncharted map, are only the builder's aims for an ordinary map, and it settles for the best of 40 drafts. A date up to 1970-01-01 repeats an uncharted map.
 
 ### Proved
 
@@ -69,15 +69,21 @@ The claims are in site/src: in rules/, maps/ and outing.stet. They're about call
 - In a scene, a stone's number is exactly how long it stays dry, and a gate's preview is exactly how many minutes a flip would add to that or take from it. Drawing the scene is only tested.
 
 **Par and hints**
-- Every map is built around a trip that works. Whatever the seed and size, the planned trip calls at every marker and returns, the raised stones keep it dry, and the solver then finds a way home. Getting as far as a plan is only tested (see below).
+- Every ordinary map is built around a trip that works. Whatever the seed and size, the planned trip calls at every marker and returns, the raised stones keep it dry, and the solver then finds a way home. Getting as far as a plan is only tested (see below).
 - Par can be met, and no trip is quicker.
 - By a hint's hop she can be home at the minute that it names, and no way on from there is quicker. It goes back along the route only if nothing could get her home from any later minute. There's a hint until she's home. Putting it into words is only tested.
+
+**Turned maps**
+- On a turned map every gate starts on the other side, and nothing else differs from the ordinary one.
+- A map has a turned version just when some trip would get her home on it. What's proved above of the water, trips, par and hints holds there too. That the card and the address offer just those versions is only tested.
+- Every name of an ordinary map is still read as that map, and a turned map's name is read as itself.
+- Entering a trip on one version never changes the other's best time. Keeping their routes and pencil lines apart in the browser is only tested.
 
 **Best times**
 - Entering a trip in the logbook changes no other map's score. It changes that map's only if the trip is finished, and then to its minutes and the map's par. After a finish, the best time is no slower than that trip. The compiler checks that the page records a score in no other way, apart from reading those that were saved.
 - Recording a score never loses a best time, or makes one worse.
 - Of the entries found in a saved logbook, each map gets its quickest good one, whatever the others hold, or no best time if it has none. The logbook is marked for a warning just when one of them is bad. Finding the entries in the saved text, and giving the warning, are only tested.
-- No two maps have the same name, in an address or in the logbook.
+- No two maps, turned or not, have the same name, in an address or in the logbook.
 - A score's stars are as "How to play" gives them above, and counting them never panics, whatever was saved.
 
 Those stop at the browser's storage. That each finish is entered and saved, and that a save keeps every good time, is only tested.
@@ -96,22 +102,23 @@ A slip in one of these would be a panic. That none happens is only tested.
 - That a name always gives the same map. Digests pin the nine surveys, every day of 2027, and a few other dates and uncharted numbers. If one changes, so has the meaning of shared addresses and saved times.
 - That each day has a map of its own, on twenty days in a row.
 - That a map has as many gates and markers as it should.
-- That a map can't be finished without flipping a gate. It's tested for the nine surveys and twenty uncharted maps, and for the rest it's only the builder's aim.
+- That an ordinary map can't be finished without flipping a gate. It's tested for the nine surveys and twenty uncharted maps, and for the rest it's only the builder's aim.
 - That each stone is laid in its own channel, and each gate's deck on its own gate.
 - That Undo brings back each earlier route in turn, with its pencil line, and takes back a Rejoin in one step. It remembers the last 1,000.
 - That looking changes nothing, and shows what a mouse does. It's tried on each spot of the first survey, with the slider before, at and beyond the route's end.
-- The gestures and keys, and all that the page draws and says. The page tests compare the first survey, and the second, where one gate feeds another, with answers that were worked out by hand. On the largest survey, a daily map and an uncharted one, they play the quickest trip, and compare the stones with the rules after each flip.
+- The gestures and keys, and all that the page draws and says. The page tests compare the first survey, and the second, where one gate feeds another, with answers that were worked out by hand. On the largest survey, turned and not, a daily map and an uncharted one, they play the quickest trip, and compare the stones with the rules after each flip.
 - That on each survey the slider's par, gate marks and flags keep clear of each other, and the units of water can be read at 360 by 640. On two surveys, that she doesn't hide the number of the stone under her. A gate's preview may cover some units while it shows.
 - That the offer and the message for looking back fit in four windows, from 320 by 568 up, and don't move the map. That each hop of the first survey's trip has an arrowhead that points its way. How plainly the pencil line differs from the route, and the way back from the way out, was only judged from pictures.
+- That the longest titles and their stars can be read in five windows, from 320 by 568 up, where a title wraps if it has to. That the card "Turn the gates" fits at 360 by 640.
 
 Nobody has listened to the sound, or tried the page with a screen reader or on a real phone. The page refuses a held finger's menu and text selection, but no test covers that, since the tests' browser never offers them.
 
 ## The code
 
-In site/src, rules/ has the water, the trip, the ways on from a pencil line, the solver and the score, and maps/ builds the maps. outing.stet ties a map to the trip across it and its pencil line. None of those has vars or views. game.stet holds the game in progress, notebook.stet keeps its route and line in the browser, picture/ draws the map, and the rest is the bars and dialogs round it.
+In site/src, rules/ has the water, the trip, the ways on from a pencil line, the solver and the score, and maps/ builds the maps, and names their ordinary and turned versions. outing.stet ties a map to the trip across it and its pencil line. None of those has vars or views. game.stet holds the game in progress, notebook.stet keeps its route and line in the browser, picture/ draws the map, and the rest is the bars and dialogs round it.
 
 The page uses Stet's look, icons, dialogs, toasts, shortcuts and extra/undo. It leaves these parts:
 
 - widgets/tooltips, since a tip beside a spot covered the stones that the player was comparing. A caption at the map's edge does that job.
 - extra/zoomable, since a drag traces the route and can't also pan. The map fits the window, and turns upright on a phone.
-- extra/data_table, since the maps are eleven links with nothing to sort or filter.
+- extra/data_table, since the maps are twelve cards with nothing to sort or filter.
