@@ -47,9 +47,19 @@ view OtherVersion(on.follow) {
   live other = game.map.other()
 
   if game.map.is_turned {
-    <MapLink map={@other} title="Turn the gates back" detail="This map as it was" on.follow={on.follow()}/>
+    <MapLink
+      map={@other}
+      title="Turn the gates back"
+      detail="This map as it was"
+      on.follow={on.follow()}
+    />
   } else if game.puzzle.turned() is not none {
-    <MapLink map={@other} title="Turn the gates" detail="Each starts the other way" on.follow={on.follow()}/>
+    <MapLink
+      map={@other}
+      title="Turn the gates"
+      detail="Each starts the other way"
+      on.follow={on.follow()}
+    />
   } else {
     <div class="unplayable">
       <strong>"Turn the gates"</strong>
