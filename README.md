@@ -43,50 +43,58 @@ A shared address must keep its map. So needing the gates, and a par of 24 or mor
 
 ### Proved
 
-The claims are in site/src: in rules/, maps/ and outing.stet. They're about calls that return, so they don't rule out a panic or an endless loop.
+The claims are in site/src: in rules/, maps/, outing.stet and app.stet. They don't rule out a panic or an endless loop.
+
+They cover the rules, and not the page round them. So for everything below, these parts are only tested:
+
+- Passing the address, each press and the slider's minute to the rules.
+- Drawing the rules' answers, and putting them into words.
+- Saving routes, pencil lines and best times in the browser, keeping each map's and each version's apart there, and finding them again.
 
 **The water**
 - At every fork and gate, the whole units of water leaving equal those arriving. An open fork shares them evenly, and a gate lets none down its shut side.
 - While the gates are left alone, no channel ever falls.
 
 **The trip**
-- Every hop of every route goes to a neighboring spot that's dry at that minute, given the gates flipped so far. Until she's home, picking any such spot takes her there in just one hop. No pick takes more than two, and a refused hop leaves the route as it was, even if it's the second. Finding the way to a spot that's two hops off is only tested.
+- Every hop goes to a neighboring spot that's dry at that minute, given the gates flipped so far. Until she's home, picking any such spot takes her there in just one hop.
+- A pick takes at most two hops, and if either is refused, she takes neither. Finding the way to a spot that's two hops off is only tested.
 - Landing on a gate flips it, and no other hop does.
 - She's home just when she's in camp and has called at every marker, and the trip ends there.
-- The trip that's being played is on the map that's open, even after Undo. That the address opens the right map is only tested.
-- A map that's opened with the route of any trip across it has that very route. Keeping the route in the browser is only tested.
+- The trip that's being played is on the map that's open, even after Undo.
+- A saved route comes back whole, if the rules allow it.
 
 **The pencil line and Rejoin**
-- A pick whose hops only repeat the route changes nothing, not even what Undo does next. Nor does a refused pick. Any other from an earlier minute replaces the rest, and leaves the pencil line that's described above.
+- A pick that's refused, or only repeats the route, leaves the route, the pencil line and Undo as they were. Any other from an earlier minute replaces the rest, and leaves the pencil line that "Repairing a route" describes.
 - A pencil line is always a route that the rules allow from camp, on the map that's open. There's none once she's home, or after Start over.
-- There's an offer just when the slider is at the route's end and the chosen way has a hop. No other visit's way is preferred to that one, by the order given above.
-- Rejoin does just what its offer holds: it keeps the route so far, adds the line's hops after a visit to her spot, and ends at the offer's minute, home or not as offered. Putting the offer into words, and drawing its cross, are only tested.
+- The way on is chosen in the order that "Repairing a route" gives. It's offered just when it has a hop and the slider is at the route's end.
+- Rejoin does just what was offered. It keeps the route so far, adds the line's hops after a visit to her spot, and ends at the offered minute, home or not.
 - Every hop that Rejoin takes is dry at its new minute, given the gates flipped so far. It stops only when she's home, the line ends, or the line's next spot is under water.
-- A saved line comes back whole or not at all, and whatever it holds, it adds no hop to the saved route, and takes none from one that the rules allow. The gates, the markers and the score are those of the route alone.
+- A saved line comes back whole or not at all. Even a damaged one adds no hop to the saved route, and takes none from a route that the rules allow.
+- Only the route flips gates, fetches markers and earns a score. The pencil line never does.
 
 **The slider**
-- The scene worked out for a minute has the map, the route and the gates as they stood then, and that minute's water. Past the route's end, the gates are as she left them.
-- In a scene, a stone's number is exactly how long it stays dry, and a gate's preview is exactly how many minutes a flip would add to that or take from it. Drawing the scene is only tested.
+- Each minute has its own water, with the route and the gates as they stood then. Past the route's end, the gates are as she left them.
+- A stone's number is exactly how long it stays dry. A gate's preview is exactly how many minutes a flip would add to that, or take from it.
 
 **Par and hints**
-- Every ordinary map is built around a trip that works. Whatever the seed and size, the planned trip calls at every marker and returns, the raised stones keep it dry, and the solver then finds a way home. Getting as far as a plan is only tested (see below).
+- Every ordinary map is built around a trip that works, whatever its seed and size. That the builder always finishes a map is only tested (see "Checked as it runs").
 - Par can be met, and no trip is quicker.
-- By a hint's hop she can be home at the minute that it names, and no way on from there is quicker. It goes back along the route only if nothing could get her home from any later minute. There's a hint until she's home. Putting it into words is only tested.
+- There's a hint until she's home. By its hop she can be home at the minute that it names, and no way on from there is quicker. It goes back along the route only if nothing could get her home from any later minute.
 
 **Turned maps**
 - On a turned map every gate starts on the other side, and nothing else differs from the ordinary one.
-- A map has a turned version just when some trip would get her home on it. What's proved above of the water, trips, par and hints holds there too. That the card and the address offer just those versions is only tested.
-- Every name of an ordinary map is still read as that map, and a turned map's name is read as itself.
-- Entering a trip on one version never changes the other's best time. Keeping their routes and pencil lines apart in the browser is only tested.
+- A map has a turned version just when some trip would get her home on it. What's proved above holds there too.
+
+**Addresses**
+- Each map's name, turned or not, leads back to that map. So no two maps share an address or a best time. That old addresses and saved times keep their meaning when the program changes is only tested.
 
 **Best times**
-- Entering a trip in the logbook changes no other map's score. It changes that map's only if the trip is finished, and then to its minutes and the map's par. After a finish, the best time is no slower than that trip. The compiler checks that the page records a score in no other way, apart from reading those that were saved.
-- Recording a score never loses a best time, or makes one worse.
-- Of the entries found in a saved logbook, each map gets its quickest good one, whatever the others hold, or no best time if it has none. The logbook is marked for a warning just when one of them is bad. Finding the entries in the saved text, and giving the warning, are only tested.
-- No two maps, turned or not, have the same name, in an address or in the logbook.
-- A score's stars are as "How to play" gives them above, and counting them never panics, whatever was saved.
+- Only a finished trip sets a best time. It's entered in the logbook with its own minutes and its map's par, and the best time is then no slower than that trip.
+- Entering a trip changes no other map's best time, not even that of its own map's other version. It never loses a best time, or makes one worse.
+- Of the entries found in a saved logbook, each map gets its quickest good one, or no best time if it has none. The player is due a warning just when one of them is bad.
+- Stars are counted as "How to play" says, and counting them never panics, whatever was saved.
 
-Those stop at the browser's storage. That each finish is entered and saved, and that a save keeps every good time, is only tested.
+The compiler checks that the page enters a score in no other way. That check doesn't cover what the page writes straight to the browser's storage, as it does to drop bad entries.
 
 Any edit by hand that doesn't make an entry bad is believed. An entry's par isn't compared with its map's, so 3 minutes against a par of 3 stands on First Ford, and can't be beaten. An edit that leaves the logbook no longer JSON, such as a missing quote, makes all of it unreadable. The next finish then starts a new one, and the old text is set aside under the key `logbook.unread`.
 
