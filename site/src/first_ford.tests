@@ -69,12 +69,15 @@ pub fn center(tab: BrowserTab, number: Int) -> (F64, F64) {
   (numbers[0], numbers[1])
 }
 
-// The spots that the pencil line's hops are drawn to.
-pub fn pencil_line(tab: BrowserTab) -> List<Int> {
-  if tab.count(css(".pencil")) == 0 { return [] }
+// The spots that the route's hops are drawn to, and the same for the pencil line.
+pub fn traced_route(tab: BrowserTab) -> List<Int> { hop_ends(tab, ".hop", "hop") }
+pub fn pencil_line(tab: BrowserTab) -> List<Int> { hop_ends(tab, ".sketched", "pencil") }
+
+fn hop_ends(tab: BrowserTab, hops: Str, id: Str) -> List<Int> {
+  if tab.count(css(hops)) == 0 { return [] }
   centers = List.filled_by(tab.count(css(".spot")), number => center(tab, number))
-  List.filled_by(tab.count(css(".sketched")), at => {
-    path = tab.attribute(css("#pencil-{at + 1}"), "d") else panic("a hop has no path")
+  List.filled_by(tab.count(css(hops)), at => {
+    path = tab.attribute(css("#{id}-{at + 1}"), "d") else panic("a hop has no path")
     end = centers.find_where(((x, y)) => path.ends_with(" {x.to_fixed(1)} {y.to_fixed(1)}"))
     end else panic("a hop ends at no spot")
   })

@@ -1,5 +1,7 @@
-import test_tabs { BrowserTab, css, open_blank_tab, open_tab }
-import ./first_ford { choose, finish, hop, pencil_line, quickest, spots_with, tally }
+import test_tabs { BrowserTab, css, open_blank_tab, open_tab, role, wait }
+import ./first_ford {
+  choose, finish, hop, message, pencil_line, quickest, spots_with, tally, traced_route,
+}
 
 with test_tabs
 
@@ -12,10 +14,6 @@ test "a reload keeps the route, with its marker and its flip" {
 
 type Change = hop | hop_from_earlier | undo | start_over | finish
 type Absence = reload | closed_tab | typed_address | back_and_forward | other_map
-
-fn drawn_route(tab: BrowserTab) -> List<Text?> {
-  List.filled_by(tab.count(css(".hop")), at => tab.attribute(css("#hop-{at + 1}"), "d"))
-}
 
 test "whatever was last done to a route, and however its map is left, it's there on coming back" {
   set_time_limit(180s)
@@ -33,7 +31,7 @@ test "whatever was last done to a route, and however its map is left, it's there
     :finish => hop(tab, quickest[3..])
   }
 
-  (traced, line) = (drawn_route(tab), pencil_line(tab))
+  (traced, line) = (traced_route(tab), pencil_line(tab))
   match Absence.all[each(0..Absence.all.size)] {
     :reload => tab.reload()
     :closed_tab => {
@@ -46,7 +44,7 @@ test "whatever was last done to a route, and however its map is left, it's there
     }
     :back_and_forward => {
       tab.back()
-      expect drawn_route(tab) == [] and pencil_line(tab) == []
+      expect traced_route(tab) == [] and pencil_line(tab) == []
       tab.forward()
     }
     :other_map => {
@@ -56,7 +54,7 @@ test "whatever was last done to a route, and however its map is left, it's there
     }
   }
 
-  expect drawn_route(tab) == traced and tally(tab)[0] == "{traced.size}"
+  expect traced_route(tab) == traced and tally(tab)[0] == "{traced.size}"
   expect pencil_line(tab) == line
 }
 
@@ -163,4 +161,62 @@ test "of two tabs on one map, the route that changed last is kept with its own l
   hop(one, [7])
   twin.reload()
   expect tally(twin) == ["2", "1/2"] and pencil_line(twin) == [21, 19]
+}
+
+test "a page that missed a finish shows it on coming back, with no score, and a hop can't spoil it" {
+  tab = open_tab("/?map=first-ford")
+  tab.hide()
+  tab.store(:local, "route/first-ford", finished, is_heard: false)
+  tab.show()
+  wait(2s)
+  expect tally(tab) == ["12", "2/2"] and tab.count(role(:dialog)) == 0
+  hop(tab, [16])
+  expect message(tab) == "She’s already home. Undo, or start over to try for a quicker trip."
+  tab.reload()
+  expect tally(tab) == ["12", "2/2"]
+}
+
+test "two tabs on one map follow each other's route and pencil line" {
+  (one, twin) = (open_tab("/"), open_tab("/"))
+  hop(one, [16, 7, 11, 5])
+  one.type("Time", "2")
+  hop(one, [16])
+  expect tally(twin)[0] == "3"
+  expect message(twin) == "Rejoin, and the pencil line runs out at minute 6."
+  twin.click("Rejoin")
+  for _ in 0..2 {
+    for tab in [one, twin] {
+      expect traced_route(tab) == [16, 7, 16, 7, 11, 5] and pencil_line(tab) == [16, 7, 11, 5]
+      tab.reload()
+    }
+  }
+}
+
+test "play on another map, or just opening this one, leaves the slider and Undo alone" {
+  tab = open_tab("/")
+  finish(tab, quickest)
+  tab.click("Try again")
+  tab.hide()
+  hop(open_tab("/?map=first-ford-turned"), [16, 7])
+  tab.show()
+  expect tally(tab) == ["0", "0/2"]
+  tab.type("Time", "5")
+  tab.hide()
+  _ = open_tab("/?map=first-ford")
+  tab.show()
+  expect tab.value("Time") == "5"
+  tab.click("Undo")
+  expect tally(tab) == ["12", "2/2"] and traced_route(tab) == quickest
+}
+
+test "a route that couldn't be saved is still there on coming back, until another is saved" {
+  tab = open_tab("/")
+  tab.set_storage_full(true)
+  hop(tab, [16, 7])
+  tab.hide()
+  tab.show()
+  expect traced_route(tab) == [16, 7] and tally(tab)[0] == "2"
+  tab.set_storage_full(false)
+  tab.store(:local, "route/first-ford", "[15,21]")
+  expect traced_route(tab) == [21]
 }
