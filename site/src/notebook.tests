@@ -1,7 +1,9 @@
+import json
 import test_tabs { BrowserTab, css, open_blank_tab, open_tab, role, wait }
 import ./first_ford {
   choose, finish, hop, message, pencil_line, quickest, spots_with, tally, traced_route,
 }
+import ./outing { Outing }
 
 with test_tabs
 
@@ -219,4 +221,64 @@ test "a route that couldn't be saved is still there on coming back, until anothe
   tab.set_storage_full(false)
   tab.store(:local, "route/first-ford", "[15,21]")
   expect traced_route(tab) == [21]
+}
+
+// Whether a page was told of a save at once, came back into view after it, or was never told.
+type News = heard | came_back | missed
+type Edit = hop | undo | start_over | rejoin
+
+// Each is a route and a pencil line. The third differs from the second only in its line.
+const saved_elsewhere: List<(List<Size>, List<Size>)> = [
+  ([15, 16, 7, 11, 5, 13, 12, 18, 12, 20, 19, 21, 15], []),
+  ([15, 16, 7], [15, 21, 15, 16, 7, 11, 5]),
+  ([15, 16, 7], [15, 16, 7, 10]),
+  ([15], []),
+]
+
+fn drawing(outing: Outing) -> (List<Int>, List<Int>) {
+  line = outing.pencil?.route else []
+  (outing.trip.route[1..].map(to => Int(to)), line[min(1, line.size)..].map(to => Int(to)))
+}
+
+test "whatever was saved elsewhere, and heard of or not, every change starts from it" {
+  set_time_limit(180s)
+  (news, change) = (News.all[each(0..News.all.size)], Edit.all[each(0..Edit.all.size)])
+  tab = open_saved("[15,21]", "[15,21,19]")
+  for (route, line) in saved_elsewhere {
+    if news is :came_back { tab.hide() }
+    tab.store(:local, "route/first-ford", json.encode(route), is_heard: news is :heard)
+    tab.store(:local, "pencil/first-ford", json.encode(line), is_heard: news is :heard)
+    if news is :came_back { tab.show() }
+
+    // This is what a reload would open.
+    var model =
+      Outing.resume(Version.ordinary(:survey(:first_ford)), route, line) else panic("it opens")
+    if news is not :missed {
+      expect (traced_route(tab), pencil_line(tab)) == drawing(model)
+    }
+
+    match change {
+      :hop => {
+        hop(tab, [16])
+        _ = model.go_to(16, model.trip.minutes()) catch _ {}
+      }
+      :undo => {
+        tab.press("ctrl+z")
+        _ = model.take_back()
+      }
+      :start_over => {
+        tab.press("r")
+        model.start_over()
+      }
+      :rejoin => {
+        tab.press("j")
+        _ = model.rejoin(model.trip.minutes())
+      }
+    }
+
+    expect (traced_route(tab), pencil_line(tab)) == drawing(model)
+    expect (tab.stored(:local, "route/first-ford") else "[15]") == json.encode(model.trip.route)
+    expect (tab.stored(:local, "pencil/first-ford") else "[]")
+      == json.encode(model.pencil?.route else [])
+  }
 }
