@@ -31,6 +31,11 @@ task warn_of_damage {
 live linked_slug = router.query("map")
 
 var outing = as_left(linked_map())
+
+// What the notebook had for this map when the page last read or wrote it. The outing can be ahead
+// of that, if a save has failed.
+var last_entry = notebook.entry_for(@outing.map)
+
 pub var notice: Notice? = none
 pub var shows_result = false
 
@@ -83,6 +88,7 @@ task follow_address {
 
 fn open(wanted: Version) {
   @outing = as_left(wanted)
+  @last_entry = notebook.entry_for(@map)
   show_latest()
 }
 
@@ -92,13 +98,35 @@ fn as_left(wanted: Version) -> Outing {
 }
 
 fn resume(wanted: Version) -> Outing? {
-  Outing.resume(wanted, notebook.route_on(wanted), notebook.pencil_on(wanted))
+  entry = notebook.entry_for(wanted)
+  Outing.resume(wanted, entry.route, entry.pencil)
 }
 
-task keep_route {
-  restart on @map, @trip.route, @pencil?.route
+// A page that's frozen, or kept for Back, hears of no save until it's shown again.
+task follow_other_pages {
+  loop {
+    await Window.wait_for(["storage", "pageshow", "visibilitychange"])
+    catch_up()
+  }
+}
 
+// Takes up a route or a line that another tab or visit has saved. Every change starts with this,
+// since the page may not have heard of the save yet.
+fn catch_up() {
+  entry = notebook.entry_for(@map)
+  if entry == @last_entry { return }
+  @last_entry = entry
+  @outing.take_up(entry.route, entry.pencil)
+  arrive.stop()
+  show_latest()
+}
+
+// Only the player's own changes are saved. A page that wrote back what it had read could undo
+// another's save, of which it had seen just the route and not yet the line.
+fn keep_change() {
   notebook.keep(@map, @trip.route, @pencil?.route else [])
+  @last_entry = notebook.entry_for(@map)
+  show_latest()
 }
 
 pub fn any_uncharted() -> MapId { :uncharted(u32(Random.below(1_000_000))) }
@@ -106,6 +134,7 @@ pub fn best_score(played: Version) -> Score? { @logbook.value.best.get(played.sl
 
 // Hops to a spot that's one or two hops away. If either hop is refused, she takes neither.
 pub fn go_to(goal: Size) {
+  catch_up()
   look_at(@scene.trip.minutes())
   if goal == @scene.trip.here() { return }
   before = copy @trip.route
@@ -115,15 +144,16 @@ pub fn go_to(goal: Size) {
     return
   }
 
-  if @trip.route == before { look_at(landing) } else { show_landing() }
+  if @trip.route == before { look_at(landing) } else { land() }
 }
 
 pub fn rejoin() {
-  if @outing.rejoin(@minute) { show_landing() }
+  catch_up()
+  if @outing.rejoin(@minute) { land() }
 }
 
-fn show_landing() {
-  show_latest()
+fn land() {
+  keep_change()
   sound.play(Cue.after(@trip))
   if @trip.is_home() { arrive() }
 }
@@ -151,13 +181,15 @@ pub fn show_result(is_wanted: Bool) { @shows_result = is_wanted and @trip.is_hom
 fn show_latest() { look_at(@trip.minutes()) }
 
 pub fn start_over() {
+  catch_up()
   if not @can_start_over { return }
   @outing.start_over()
-  show_latest()
+  keep_change()
 }
 
 pub fn take_back() {
-  if @outing.take_back() { show_latest() }
+  catch_up()
+  if @outing.take_back() { keep_change() }
 }
 
 pub fn look_at(wanted: Int) {

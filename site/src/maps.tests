@@ -28,9 +28,9 @@ test "a finish leads on to the next survey, and so does the next visit" {
 
 test "the list keeps the best of two tabs' trips, even after a reload" {
   (one, other) = (open_tab("/"), open_tab("/"))
-  hop(other, [21, 15])
   finish(one, quickest)
-  finish(other, quickest)
+  other.click("Start over")
+  finish(other, [21, 15] + quickest)
   expect other.is_visible("Home in 14 minutes")
   other.reload()
   other.click("Maps")

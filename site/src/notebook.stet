@@ -9,8 +9,11 @@ var has_failed = false
 fn route_key(map: Version) -> Text { "route/{map.slug()}" }
 fn pencil_key(map: Version) -> Text { "pencil/{map.slug()}" }
 
-pub fn route_on(map: Version) -> List<Size> { load(route_key(map)) }
-pub fn pencil_on(map: Version) -> List<Size> { load(pencil_key(map)) }
+pub data Entry { route: List<Size>, pencil: List<Size> }
+
+pub fn entry_for(map: Version) -> Entry {
+  Entry { route: load(route_key(map)), pencil: load(pencil_key(map)) }
+}
 
 // It's empty if none was kept, or it can't be read.
 fn load(storage_key: Str) -> List<Size> {

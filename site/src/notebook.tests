@@ -70,14 +70,14 @@ test "a route that's brought back can be undone a hop at a time, and then finish
   expect tab.is_visible("Home in 12 minutes") and tab.count(css("#map-title .earned")) == 3
 }
 
-test "tabs don't move each other's surveyor, and each map keeps its latest route" {
+test "tabs on one map take turns with its surveyor, and don't move another map's" {
   (one, twin, other) = (open_tab("/"), open_tab("/"), open_tab("/?map=plover-flats"))
   hop(one, [16])
-  hop(twin, [21])
+  hop(twin, [7])
   hop(other, [8])
-  hop(one, [7, 11])
+  hop(one, [11])
   hop(other, [1])
-  expect [one, twin, other].map(tab => tally(tab)[0]) == ["3", "1", "2"]
+  expect [one, twin, other].map(tab => tally(tab)[0]) == ["3", "3", "2"]
   for tab in [twin, one, other] { tab.reload() }
   expect [one, twin, other].map(tab => tally(tab)[0]) == ["3", "3", "2"]
 }
@@ -153,16 +153,16 @@ test "a finished route opens with no pencil line, whatever was kept" {
   expect tally(tab)[0] == "11" and pencil_line(tab) == []
 }
 
-test "of two tabs on one map, the route that changed last is kept with its own line" {
+test "a tab keeps the line that another left, and clears it for both" {
   (one, twin) = (open_tab("/"), open_tab("/"))
   hop(one, [21, 19])
   one.type("Time", "0")
   hop(one, [16])
-  hop(twin, [21])
-  expect pencil_line(open_tab("/")) == []
-  hop(one, [7])
-  twin.reload()
-  expect tally(twin) == ["2", "1/2"] and pencil_line(twin) == [21, 19]
+  hop(twin, [7])
+  one.reload()
+  expect tally(one) == ["2", "1/2"] and pencil_line(one) == [21, 19]
+  twin.click("Start over")
+  for tab in [one, open_tab("/")] { expect traced_route(tab) == [] and pencil_line(tab) == [] }
 }
 
 test "a page that missed a finish shows it on coming back, with no score, and a hop can't spoil it" {
@@ -281,4 +281,20 @@ test "whatever was saved elsewhere, and heard of or not, every change starts fro
     expect (tab.stored(:local, "pencil/first-ford") else "[]")
       == json.encode(model.pencil?.route else [])
   }
+}
+
+test "a page that has heard only half of a save writes nothing back" {
+  tab = open_saved(finished, "[]")
+  tab.store(:local, "pencil/first-ford", finished)
+  tab.store(:local, "route/first-ford", "[15,21]")
+  expect traced_route(tab) == [21] and pencil_line(tab) == quickest
+}
+
+test "another tab's finish neither opens the score, nor is shown in one that's open or due" {
+  tab = open_tab("/")
+  hop(tab, quickest)
+  wait(each(100ms, 1s))
+  tab.store(:local, "route/first-ford", finished.replace("[15,", "[15,21,15,"))
+  wait(1s)
+  expect tally(tab)[0] == "14" and tab.count(role(:dialog)) == 0
 }

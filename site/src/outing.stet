@@ -70,13 +70,25 @@ pub fn Outing.resume(map: Version, route: [Size], line: [Size]) -> Outing? {
   }
 
   var resumed = try Outing.start(map)
-  trip = Trip.as_far_as_allowed(resumed.trip.valley, route)
-  resumed.redraw(trip, if line.size > 1 { Trip.along(trip.valley, line) } else { none })
-  for minute in 0..trip.minutes() {
-    resumed.history.record(Step(trip.until(minute), resumed.pencil))
+  resumed.take_up(route, line)
+  resumed
+}
+
+// Does as `resume` does on the map that's open, without the time that it takes to build one.
+pub fn Outing.take_up(edit self, route: [Size], line: [Size]) {
+  claim @map == old @map
+  claim if is_trip(@puzzle.best.valley, route) { @trip.route == route }
+  claim every minute in 1..@trip.route.size { route.get(minute) == @trip.route[minute] }
+  claim if line.size > 1 and is_trip(@puzzle.best.valley, line) and not @trip.is_home() {
+    @pencil is some(kept) and kept.route == line
+  } else {
+    @pencil is none
   }
 
-  resumed
+  trip = Trip.as_far_as_allowed(@trip.valley, route)
+  @redraw(trip, if line.size > 1 { Trip.along(trip.valley, line) } else { none })
+  @history = undo.History<Step>.new()
+  for minute in 0..trip.minutes() { @history.record(Step(trip.until(minute), @pencil)) }
 }
 
 pub fn Outing.can_undo(self) -> Bool { @history.can_undo() }
