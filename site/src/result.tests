@@ -82,3 +82,18 @@ test "a press just beyond the camp stops her there, if that finishes the trip" {
   finish(tab, quickest[..quickest.size - 1] + [16])
   expect tab.is_visible("Home in 12 minutes")
 }
+
+test "the score doesn't open over Maps, and the finish still counts" {
+  tab = open_tab("/")
+  hop(tab, quickest)
+  tab.click("Maps")
+  wait(2s)
+  expect tab.count(css("dialog")) == 1 and tab.name_of(css("dialog")) == "Choose a map"
+  expect tab.texts(css(".cards a"))[0] == "1. First Ford 1 gate, 2 markers 12 min"
+  expect tab.count(css(".cards .earned")) == 3
+  tab.click("Close")
+  wait(2s)
+  expect tab.count(css("dialog")) == 0
+  tab.click("Score")
+  expect tab.is_visible("Home in 12 minutes")
+}
