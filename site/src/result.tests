@@ -1,5 +1,6 @@
-import test_tabs { css, open_tab, role, wait }
-import ./first_ford { center, finish, hop, message, quickest, tally }
+import json
+import test_tabs { BrowserTab, css, open_blank_tab, open_tab, role, wait }
+import ./first_ford { center, choose, finish, hop, message, quickest, spot, tally }
 
 with test_tabs
 
@@ -96,4 +97,95 @@ test "the score doesn't open over Maps, and the finish still counts" {
   expect tab.count(css("dialog")) == 0
   tab.click("Score")
   expect tab.is_visible("Home in 12 minutes")
+}
+
+// What a player can do between her last hop and the score.
+type Meanwhile =
+  | nothing
+  | refused_hop
+  | press_on_her
+  | open(button: Str)
+  | open_and_close(button: Str)
+  | play
+  | play_and_pause
+  | slide(minute: Str)
+  | slide_and_return
+  | key(Str)
+  | back_to_a_finished_map
+
+fn Meanwhile.perform(self, tab: BrowserTab) {
+  match self {
+    :nothing => {}
+    :refused_hop => hop(tab, [16])
+    :press_on_her => hop(tab, [15])
+    :open(button) => tab.click(button)
+    :open_and_close(button) => for label in [button, "Close"] { tab.click(label) }
+    :play => tab.click("Play")
+    :play_and_pause => for label in ["Play", "Pause"] { tab.click(label) }
+    :slide(minute) => tab.type("Time", minute)
+    :slide_and_return => for minute in ["3", "12"] { tab.type("Time", minute) }
+    :key(key) => tab.press(key)
+    :back_to_a_finished_map => tab.back()
+  }
+}
+
+fn dialogs(tab: BrowserTab) -> List<Text> {
+  ["Your score", "Choose a map", "How to play"]
+    .filter(name => tab.count(css("dialog[aria-label='{name}']")) > 0)
+    .map(name => Text(name))
+}
+
+test "the score opens by itself just when the player has turned to nothing else" {
+  set_time_limit(180s)
+  (meanwhile, left_open) = each<(Meanwhile, List<Text>)>(
+    (:nothing, ["Your score"]),
+    (:refused_hop, ["Your score"]),
+    (:press_on_her, ["Your score"]),
+    (:open("Score"), ["Your score"]),
+    (:open("Maps"), ["Choose a map"]),
+    (:open("How to play"), ["How to play"]),
+    (:open_and_close("Score"), []),
+    (:open_and_close("Maps"), []),
+    (:open_and_close("How to play"), []),
+    (:play, []),
+    (:play_and_pause, []),
+    (:slide("3"), []),
+    (:slide("15"), []),
+    (:slide_and_return, []),
+    (:key("p"), []),
+    (:key("left"), []),
+    (:key("right"), []),
+    (:back_to_a_finished_map, []),
+  )
+  tab = open_blank_tab()
+  tab.store(:local, "route/first-ford", json.encode([15] + quickest[..11]))
+  tab.store(:local, "route/first-ford-turned", "[15,16,7,16,15,21,19,20,12,18,12,20,19,21,15]")
+  tab.visit("/?map=first-ford-turned")
+  choose(tab, "First Ford")
+  hop(tab, [15])
+  wait(300ms)
+  meanwhile.perform(tab)
+  wait(2s)
+  expect dialogs(tab) == left_open
+  expect tab.stored(:local, "logbook") == `{"best":{"first-ford":{"minutes":12,"par":12}}}`
+  if left_open.is_empty() {
+    tab.click("Score")
+    expect dialogs(tab) == ["Your score"]
+  }
+}
+
+test "a finish that comes while a dialog is open leaves that dialog alone" {
+  set_time_limit(120s)
+  (button, name) = each(("Maps", "Choose a map"), ("How to play", "How to play"))
+  tab = open_tab("/")
+  hop(tab, quickest[..11])
+  tab.finger_down(css("#map"), center(tab, 21).0, center(tab, 21).1)
+  camp = tab.bounding_box(spot(15, ".target"))
+  tab.press_in(button, "enter")
+  box = tab.bounding_box(css("dialog"))
+  (x, y) = (camp.x + camp.width / 2.0 - box.x, camp.y + camp.height / 2.0 - box.y)
+  tab.finger_move(css("dialog"), x, y)
+  tab.finger_up()
+  wait(2s)
+  expect tally(tab)[0] == "12" and dialogs(tab) == [name]
 }
