@@ -1,6 +1,8 @@
 import site
 import widgets/toasts
 import ./controls { Controls }
+import ./dialogs/help { Help }
+import ./dialogs/maps { Maps }
 import ./dialogs/result { Result }
 import ./game
 import ./header { Header }
@@ -19,7 +21,12 @@ view Page() {
     <Header/>
     <Board/>
     <Controls/>
-    if game.shows_result { <Result/> }
+    match game.dialog {
+      some(:score) => <Result on.close={game.close_dialog()}/>
+      some(:maps) => <Maps on.close={game.close_dialog()}/>
+      some(:help) => <Help on.close={game.close_dialog()}/>
+      none => {}
+    }
     <toasts.ToastList/>
   </main>
 }

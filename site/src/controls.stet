@@ -36,7 +36,7 @@ pub view Controls() {
     </div>
     <div class="buttons">
       if game.trip.is_home() {
-        <button class="primary" on.click={game.show_result(true)}>
+        <button class="primary" on.click={game.open_dialog(:score)}>
           <Icon name={icons.star}/>"Score"
         </button>
       } else {

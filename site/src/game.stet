@@ -37,7 +37,10 @@ var outing = as_left(linked_map())
 var last_entry = notebook.entry_for(@outing.map)
 
 pub var notice: Notice? = none
-pub var shows_result = false
+
+// They share one var, so that two can't be open at once.
+pub type Modal = score | maps | help
+pub var dialog: Modal? = none
 
 // Where the time slider is. It can be before the route's end, or after it.
 pub var minute: Minute = @outing.trip.minutes()
@@ -117,7 +120,6 @@ fn catch_up() {
   if entry == @last_entry { return }
   @last_entry = entry
   @outing.take_up(entry.route, entry.pencil)
-  arrive.stop()
   show_latest()
 }
 
@@ -135,7 +137,7 @@ pub fn best_score(played: Version) -> Score? { @logbook.value.best.get(played.sl
 // Hops to a spot that's one or two hops away. If either hop is refused, she takes neither.
 pub fn go_to(goal: Size) {
   catch_up()
-  look_at(@scene.trip.minutes())
+  pause_at(@scene.trip.minutes())
   if goal == @scene.trip.here() { return }
   before = copy @trip.route
   landing = @outing.go_to(goal, @minute) catch refused {
@@ -171,12 +173,18 @@ action arrive() {
   // If they can't, no time is lost, and the next load warns of them again.
   if latest.had_bad_entries { _ = Storage.set(:local, logbook_key, json.encode(latest)) }
 
-  // Her last hop plays out first, and the player may undo it meanwhile.
+  // Her last hop plays out first. Whatever the player turns to meanwhile stops this action.
+  if @dialog is not none { return }
   await sleep(600ms)
-  show_result(true)
+  @dialog = :score
 }
 
-pub fn show_result(is_wanted: Bool) { @shows_result = is_wanted and @trip.is_home() }
+pub fn open_dialog(wanted: Modal) {
+  arrive.stop()
+  @dialog = wanted
+}
+
+pub fn close_dialog() { @dialog = none }
 
 fn show_latest() { look_at(@trip.minutes()) }
 
@@ -193,9 +201,15 @@ pub fn take_back() {
 }
 
 pub fn look_at(wanted: Int) {
+  arrive.stop()
+  if @dialog is some(:score) { close_dialog() }
+  pause_at(wanted)
+}
+
+// This leaves the score to come, as a press that takes her nowhere should.
+fn pause_at(wanted: Int) {
   play.stop()
   @notice = none
-  @shows_result = false
   @minute = wanted.clamp(0, @trip.valley.flood_minute)
 }
 
@@ -219,6 +233,7 @@ pub fn play_or_pause() {
 pub action play() {
   restart if running
 
+  arrive.stop()
   last = if @trip.is_home() { @trip.minutes() } else { @trip.valley.flood_minute }
   @notice = none
   if @minute == @trip.minutes() or @minute >= last { @minute = 0 }

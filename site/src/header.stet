@@ -1,14 +1,9 @@
 import icons { Icon }
-import ./dialogs/help { Help }
-import ./dialogs/maps { Maps }
 import ./game
 import ./sound
 import ./stars { Stars }
 
 pub view Header() {
-  var shows_maps = false
-  var shows_help = false
-
   <header>
     <h1><Icon name={icons.mountain_snow}/>"Home Before the Melt"</h1>
     <p id="map-title">
@@ -19,8 +14,8 @@ pub view Header() {
       if game.best_score(game.map) is some(best) { <Stars count={best.stars()}/> }
     </p>
     <nav>
-      <button class="ghost" on.click={@shows_maps = true}><Icon name={icons.map}/>"Maps"</button>
-      <button class="ghost" aria-label="How to play" on.click={@shows_help = true}>
+      <button class="ghost" on.click={game.open_dialog(:maps)}><Icon name={icons.map}/>"Maps"</button>
+      <button class="ghost" aria-label="How to play" on.click={game.open_dialog(:help)}>
         <Icon name={icons.circle_question_mark}/><span class="wide-only">"How to play"</span>
       </button>
       <button
@@ -32,6 +27,4 @@ pub view Header() {
       </button>
     </nav>
   </header>
-  if @shows_help { <Help on.close={@shows_help = false}/> }
-  if @shows_maps { <Maps on.close={@shows_maps = false}/> }
 }

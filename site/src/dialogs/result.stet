@@ -2,14 +2,14 @@ import widgets/dialog { Dialog }
 import ../game
 import ../stars { Stars }
 
-pub view Result() {
+pub view Result(on.close) {
   var next = game.map.id.next() else game.any_uncharted()
   live score = game.score
   live best = game.best_score(game.map)
 
-  <Dialog aria-label="Your score" on.close={game.show_result(false)}>
+  <Dialog aria-label="Your score" on.close={on.close()}>
     <div class="result">
-      <button class="ghost close" on.click={game.show_result(false)}>"Close"</button>
+      <button class="ghost close" on.click={on.close()}>"Close"</button>
       <p class="award"><Stars count={@score.stars()}/></p>
       <h2>"Home in {@score.minutes} minutes"</h2>
       <p id="verdict">

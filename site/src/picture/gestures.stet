@@ -22,7 +22,7 @@ var current: Press? = none
 
 // The map may never hear a release once its spots have been replaced, or the score covers them.
 task end_press {
-  restart on game.map, game.shows_result
+  restart on game.map, game.dialog is some(:score)
 
   @current = none
 }
