@@ -1,5 +1,7 @@
-import test_tabs { BrowserTab, css, open_blank_tab, wait }
-import ./first_ford { finish, message, pencil_line, quickest, spot, tally, traced_route }
+import test_tabs { BrowserTab, css, open_blank_tab, open_tab, wait }
+import ./first_ford {
+  center, finish, hop, message, pencil_line, quickest, spot, tally, traced_route,
+}
 
 with test_tabs
 
@@ -43,4 +45,126 @@ test "a double tap on Try again leaves her in camp, and a later tap hops" {
   wait(600ms)
   tab.tap(spot(16))
   expect traced_route(tab) == [16]
+}
+
+type Pointer = finger | mouse
+
+// The place is in the window's pixels, and `within` is whatever can be pressed at the moment.
+fn Pointer.press(self, tab: BrowserTab, within: Str, place: (F64, F64)) {
+  box = tab.bounding_box(css(within))
+  (x, y) = (place.0 - box.x, place.1 - box.y)
+  match self {
+    :finger => {
+      tab.finger_down(css(within), x, y)
+      tab.finger_up()
+    }
+    :mouse => {
+      tab.point_at(css(within), x, y)
+      tab.pointer_down()
+      tab.pointer_up()
+    }
+  }
+}
+
+// It leaves out what the mouse shows just by pointing.
+fn state(tab: BrowserTab) -> (List<Text>, List<Int>, List<Int>, Int) {
+  (tab.texts(css("footer")), traced_route(tab), pencil_line(tab), tab.count(css("dialog")))
+}
+
+test "whatever lies behind a dialog ignores a double press's second half, but not a later press" {
+  set_time_limit(180s)
+  pointer = Pointer.all[each(0..Pointer.all.size)]
+  tab = open_tab("/")
+  tab.set_frame_rate(4)
+  hop(tab, quickest[..4])
+  tab.type("Time", "2")
+  hop(tab, [16])
+  for target in [spot(0, ".target"), "Rejoin", "Time", "Undo", "Start over", "Play"] {
+    (place, before) = (middle(tab, target), state(tab))
+    tab.click("How to play")
+    pointer.press(tab, "dialog", place)
+    wait(150ms)
+    pointer.press(tab, "main", (place.0 + 6.0, place.1 - 6.0))
+    expect state(tab) == before
+    wait(350ms)
+    pointer.press(tab, "main", place)
+    expect state(tab) != before
+  }
+}
+
+test "whichever press closes a dialog, the whole map ignores presses for half a second" {
+  set_time_limit(180s)
+  (opener, closer) = each(
+    ("Score", "Close"),
+    ("Score", "Watch the trip"),
+    ("Score", "Try again"),
+    ("Score", "Next map"),
+    ("Maps", "Close"),
+    ("Maps", css(".cards a", showing: "Plover Flats")),
+    ("How to play", "Close"),
+  )
+  tab = open_phone()
+  tab.store(:local, "route/first-ford", "[15,16,7,11,5,13,12,18,12,20,19,21,15]")
+  tab.tap(opener)
+  tab.tap(closer)
+  before = state(tab)
+  wait(150ms)
+  for target in [spot(16, ".target"), spot(11, ".target"), css("#tent")] {
+    for pointer in Pointer.all {
+      pointer.press(tab, "main", middle(tab, target))
+      expect state(tab) == before
+    }
+  }
+}
+
+test "a second tap that stays down neither looks nor drags, even after the half second" {
+  set_time_limit(120s)
+  tab = open_phone()
+  tab.tap("Maps")
+  tab.tap("Close")
+  wait(150ms)
+  first = each(15, 11)
+  tab.finger_down(css("#map"), center(tab, first).0, center(tab, first).1)
+  wait(1s)
+  tab.finger_move(css("#map"), center(tab, 16).0, center(tab, 16).1)
+  tab.finger_up()
+  expect traced_route(tab) == [] and tab.texts(css(".caption, .gain")) == []
+}
+
+test "a key that's pressed twice or held in a dialog doesn't hop to the spot that gets the focus" {
+  (key, is_held) = each(("enter", false), ("space", false), ("enter", true))
+  tab = open_tab("/")
+
+  // She stops in camp, and the focus stays on stone 16.
+  finish(tab, quickest[..11] + [16])
+  tab.focus("Try again")
+  if is_held {
+    tab.key_down(key)
+    wait(700ms)
+    tab.key_repeat(key)
+    tab.key_up(key)
+  } else {
+    tab.press(key)
+    wait(150ms)
+    tab.press(key)
+  }
+
+  expect tab.is_focused(spot(16)) and tally(tab)[0] == "0"
+  wait(350ms)
+  tab.press(key)
+  expect traced_route(tab) == [16]
+}
+
+test "what can't be a double press counts at once: a key, a far button, or a tap after Escape" {
+  set_time_limit(120s)
+  tab = open_phone()
+  for label in ["Maps", "Close"] { tab.tap(label) }
+  hop(tab, [16, 7])
+  tab.tap("Undo")
+  expect traced_route(tab) == [16]
+  wait(500ms)
+  tab.tap("Maps")
+  tab.press("escape")
+  tab.tap(spot(7))
+  expect traced_route(tab) == [16, 7]
 }
