@@ -1,6 +1,7 @@
 import site
 import widgets/toasts
 import ./controls { Controls }
+import ./dialogs/double_press
 import ./dialogs/help { Help }
 import ./dialogs/maps { Maps }
 import ./dialogs/result { Result }

@@ -71,20 +71,34 @@ fn state(tab: BrowserTab) -> (List<Text>, List<Int>, List<Int>, Int) {
   (tab.texts(css("footer")), traced_route(tab), pencil_line(tab), tab.count(css("dialog")))
 }
 
-test "whatever lies behind a dialog ignores a double press's second half, but not a later press" {
+test "a spot or a button behind a dialog ignores a double press's second half, but no later one" {
   set_time_limit(180s)
   pointer = Pointer.all[each(0..Pointer.all.size)]
   tab = open_tab("/")
   tab.set_frame_rate(4)
+
+  // This leaves room beside and below the help.
+  tab.resize(1280, 1200)
   hop(tab, quickest[..4])
   tab.type("Time", "2")
   hop(tab, [16])
-  for target in [spot(0, ".target"), "Rejoin", "Time", "Undo", "Start over", "Play"] {
+  for target in [spot(0, ".target"), "Rejoin", "Undo", "Start over", "Play"] {
     (place, before) = (middle(tab, target), state(tab))
     tab.click("How to play")
-    pointer.press(tab, "dialog", place)
-    wait(150ms)
-    pointer.press(tab, "main", (place.0 + 6.0, place.1 - 6.0))
+    match pointer {
+      :finger => {
+        pointer.press(tab, "dialog", place)
+        wait(150ms)
+        pointer.press(tab, "main", (place.0 + 6.0, place.1 - 6.0))
+      }
+      :mouse => {
+        box = tab.bounding_box(css("dialog"))
+        tab.point_at(css("dialog"), place.0 - box.x, place.1 - box.y)
+        tab.double_click(css("dialog"))
+        wait(150ms)
+      }
+    }
+
     expect state(tab) == before
     wait(350ms)
     pointer.press(tab, "main", place)

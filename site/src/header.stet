@@ -14,7 +14,9 @@ pub view Header() {
       if game.best_score(game.map) is some(best) { <Stars count={best.stars()}/> }
     </p>
     <nav>
-      <button class="ghost" on.click={game.open_dialog(:maps)}><Icon name={icons.map}/>"Maps"</button>
+      <button class="ghost" on.click={game.open_dialog(:maps)}>
+        <Icon name={icons.map}/>"Maps"
+      </button>
       <button class="ghost" aria-label="How to play" on.click={game.open_dialog(:help)}>
         <Icon name={icons.circle_question_mark}/><span class="wide-only">"How to play"</span>
       </button>

@@ -105,6 +105,7 @@ test "on a phone, Last Light is repaired from 44 minutes to 42 by two taps" {
   // A tap beside the score closes it.
   tab.finger_down(css("dialog"), 20.0, -40.0)
   tab.finger_up()
+  wait(500ms)
   tab.type("Time", "3")
   before = tab.bounding_box(css("#map"))
   tab.tap(css("#spot-3"))

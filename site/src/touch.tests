@@ -206,6 +206,7 @@ test "a second finger changes nothing for one that's about to tap, or is looking
 test "a touch that outlasts its map neither hops nor looks on the next" {
   tab = open_phone()
   choose(tab, "Plover Flats")
+  wait(500ms)
   land(tab, 16)
   tab.back()
   wait(each(100ms, 1s))

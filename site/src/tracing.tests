@@ -250,6 +250,7 @@ test "wherever a second finger comes and goes, the route is what the first one t
 test "a touch that outlasts its map doesn't shut out the next finger" {
   tab = open_tab("/")
   choose(tab, "Milkwater")
+  wait(500ms)
   tab.finger_down(css("#map"), center(tab, 30).0, center(tab, 30).1)
   tab.back()
   tab.finger_move(css("footer"), 5.0, 5.0)
@@ -268,6 +269,7 @@ test "a touch that the score interrupts doesn't shut out the next finger" {
   wait(1s)
   tab.finger_up()
   tab.tap("Try again")
+  wait(500ms)
   tab.tap(spot(16))
   expect tally(tab) == ["1", "0/2"]
 }
