@@ -5,10 +5,11 @@ import time
 from support.chromium import QUICKEST, Tab, open_browser, spot
 
 MINUTE = ".tally dd"
-HOP = [392]
+HOP, MARKER, GATE, REFUSAL = [392], [659, 880], [196, 131], [147]
 
 # `heard` gets a note's pitch once its context's clock has passed its start.
 LISTENER = """
+  localStorage.clear()
   localStorage.setItem("sound", "true")
   const notes = []
   const start = OscillatorNode.prototype.start
@@ -20,6 +21,14 @@ LISTENER = """
   window.heard = () => notes
     .filter(([tone, when]) => tone.context.currentTime > when)
     .map(([tone]) => Math.round(tone.frequency.value))
+
+  // As in a phone call, the sound stops, and the page can't start it until `release`.
+  window.interrupt = () => {
+    audio.suspend()
+    const ended = new Promise(resolve => { window.release = resolve })
+      .then(() => AudioContext.prototype.resume.call(audio))
+    audio.resume = () => ended
+  }
 """
 
 
@@ -29,9 +38,10 @@ def open_first_ford(browser):
     return tab
 
 
-def drag(tab, numbers):
-    tab.touch("touchStart", spot(15))
-    for minute, number in enumerate(numbers, 1):
+def drag(tab, start, end):
+    """Drags her along the quickest trip, from one minute to another."""
+    tab.touch("touchStart", spot(([15] + QUICKEST)[start]))
+    for minute, number in enumerate(QUICKEST[start:end], start + 1):
         tab.touch("touchMove", spot(number))
         tab.expect_text(MINUTE, str(minute))
     tab.touch("touchEnd")
@@ -44,7 +54,29 @@ def expect_heard(tab, pitches):
 
 
 with open_browser() as browser:
+    # However many notes a new tab has kept silent, and whatever they were, a tap plays its own.
+    for hops, tapped, notes in [(10, 21, HOP), (0, 16, HOP), (1, 7, MARKER), (2, 11, GATE), (3, 21, REFUSAL)]:
+        tab = open_first_ford(browser)
+        if hops:
+            drag(tab, 0, hops)
+        tab.tap(spot(tapped))
+        expect_heard(tab, notes)
+        tab.call("Page.close")
+
+    # Once the browser allows sound, a drag has all of its notes.
     tab = open_first_ford(browser)
-    drag(tab, QUICKEST[:10])
-    tab.tap(spot(21))
+    tab.tap(spot(16))
     expect_heard(tab, HOP)
+    drag(tab, 1, 3)
+    expect_heard(tab, HOP + MARKER + GATE)
+
+    # The notes that are due during an interruption don't come after it.
+    tab.ask("interrupt()")
+    tab.expect("audio.state", "suspended")
+    drag(tab, 3, 5)
+    time.sleep(1)
+    tab.ask("release()")
+    tab.expect("audio.state", "running")
+    expect_heard(tab, HOP + MARKER + GATE)
+    tab.tap(spot(12))
+    expect_heard(tab, HOP + MARKER + GATE + HOP)
