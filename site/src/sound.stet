@@ -34,10 +34,23 @@ pub fn toggle() {
 // A browser allows sound only after a press, so this is made for the first note.
 var audio: AudioContext? = none
 
-pub fn play(cue: Cue) {
+// A browser that allows sound still takes a moment to start it.
+const longest_start = 500ms
+
+// While the browser keeps the page silent, its clock stands still, and notes that were given to it
+// would all play when it started. So only the latest cue waits for that, and not for long.
+pub action play(cue: Cue) {
+  restart if running
+
   if not @is_on { return }
   if @audio is none and window.supports("AudioContext") { @audio = AudioContext() }
   context = @audio else return
+  if context.state is not :running {
+    due = Clock.monotonic()
+    await context.resume() catch _ { return }
+    if Clock.monotonic() - due > longest_start { return }
+  }
+
   for i, note in cue.notes() { pluck(context, note, context.current_time + 0.09 * F64(i)) }
 }
 
