@@ -1,12 +1,12 @@
-import test_tabs { BrowserTab, css, open_blank_tab }
-import ./first_ford { spot, tally }
+import test_tabs { BrowserTab, css, open_blank_tab, wait }
+import ./first_ford { choose, spot, tally }
 
 with test_tabs
 
 const advice = "Turn your phone upright for a larger map."
 
 fn open_on(slug: Str, window: (Int, Int), is_touch: Bool = true) -> BrowserTab {
-  tab = open_blank_tab()
+  tab = open_blank_tab(browser: if is_touch { "phone" } else { "desk" })
   if is_touch { tab.add_touch_screen() }
   tab.resize(window.0, window.1)
   tab.set_frame_rate(4)
@@ -29,4 +29,46 @@ test "First Ford doesn't ask at 844 by 390, and with a mouse nor does Last Light
   (slug, window, is_touch) =
     each(("first-ford", (844, 390), true), ("last-light", (640, 360), false))
   expect not open_on(slug, window, is_touch: is_touch).is_visible(advice)
+}
+
+// A stone's number is 19 of the picture's units, and a spot's target is 68 across.
+fn number_pixels(tab: BrowserTab) -> F64 {
+  tab.bounding_box(spot(0, ".target")).width * 19.0 / 68.0
+}
+
+fn expect_advice_if_due(tab: BrowserTab, is_wide: Bool) {
+  wait(1s)
+  expect tab.is_visible(advice) == (is_wide and number_pixels(tab) < 8.0)
+  if not tab.is_visible(advice) { return }
+  box = tab.bounding_box(css("p", text: advice))
+  others = tab.bounding_boxes(css("#map, button, input, #message, #map-title"))
+  expect box.x >= 0.0 and box.y >= 0.0 and not others.any(other => other.overlaps(box))
+  expect not tab.overflows_horizontally(css("html, header, header p"))
+}
+
+// They're phones and tablets either way up, a square, and both sides of the header's two layouts.
+const windows: List<(Int, Int)> = [
+  (480, 320), (568, 320), (640, 360), (360, 640), (760, 340), (761, 340), (844, 390), (844, 405),
+  (844, 420), (932, 430), (500, 500), (501, 500), (320, 480), (1024, 768),
+]
+
+test "any map asks just when its numbers are too small on a wide touch screen, and hides nothing" {
+  set_time_limit(180s)
+  slug = each("first-ford", "milkwater", "last-light", "4294967295-turned")
+  (tab, desk) = (open_on(slug, windows[0]), open_on(slug, windows[0], is_touch: false))
+  for (width, height) in windows {
+    for page in [tab, desk] { page.resize(width, height) }
+    expect_advice_if_due(tab, width > height)
+    expect not desk.is_visible(advice)
+  }
+}
+
+test "the advice follows the map that's open, and takes no room from it" {
+  set_time_limit(120s)
+  tab = open_on("first-ford", each((844, 390), (720, 420)))
+  room = tab.bounding_box(css("#map"))
+  choose(tab, "Last Light")
+  expect tab.is_visible(advice) and tab.bounding_box(css("#map")) == room
+  tab.back()
+  expect not tab.is_visible(advice)
 }
