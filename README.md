@@ -20,6 +20,7 @@ It's written in Stet, whose pages are experimental. It has only been tried in Ch
 - **The score** opens by itself 0.6 seconds after a finish, unless the player has opened a dialog or another map, pressed Play or moved the slider by then. The finish counts either way, and the Score button shows it. Its Close button does what Escape does, and leaves the route as it is. At most one dialog is open at a time.
 - **A press that's meant for a dialog stops there.** For just under half a second after a tap or click in one, or beside it, the whole map ignores presses, and so does a button in that same place. The slider doesn't. A spot ignores Enter and Space in the same way after either is pressed in a dialog, and for as long as it's held. Closing a dialog by Escape holds nothing up.
 - **Sound** is off until it's turned on. A note that the browser won't play when it's due is dropped, so in a new tab the first drag by touch may be silent. Only the latest hop's notes wait for the sound to start, for half a second at most.
+- **On a touch screen that's wider than tall,** whenever the stones' numbers would be under 8 pixels, the header says "Turn your phone upright for a larger map." in place of the game's name. That hides nothing else, and the map can still be played.
 - **Maps** has nine surveys, one for each day, and any number of uncharted ones. The address names the map, so it can be shared. The browser keeps your best times, and each map opens with its route as you left it, finished or not. Undo then takes that route back a hop at a time, but has forgotten any that it replaced.
 - **A page shows its map's route and pencil line as they were last saved,** from whichever tab or visit, so two tabs on one map follow each other. It takes them up as a reload would, with no score and no sound, and Maps or "How to play" stays open. If nothing changed them elsewhere, coming back to a page changes nothing: not the slider, not Undo, and not a route that the browser couldn't save. A change to a route always starts from the one that was last saved, or from a later one that this page couldn't save.
 - **A saved best time is bad** if it can't be read, its par is under 1, or its minutes are under its own par. It counts for nothing, and the others count as usual. While any is bad, or the logbook can't be read at all, the page says so once per load. The next finish is saved with all the good ones and none of the bad. If a map is listed twice, its quickest good time counts.

@@ -1,4 +1,5 @@
 header {
+  position: relative;
   display: grid;
   grid-template-columns: 1fr auto 1fr;
   align-items: center;
@@ -12,6 +13,18 @@ h1, p, nav { display: flex; align-items: center; gap: 0.5rem; margin: 0; white-s
 h1 { font-size: 1.35rem; letter-spacing: 0; }
 h1 :global(svg) { color: #a9f0f5; }
 p { font: italic 1.1rem var(--font-heading); white-space: normal; }
+
+/* It lies where the game's name was, so that it takes no room from a map that's already small. */
+#advice {
+  position: absolute;
+  inset: 0;
+  grid-area: 1 / 1 / 2 / 2;
+  display: flex;
+  color: #ffcb45;
+  font: clamp(0.65rem, 2.8vw, 0.9rem) / 1 var(--font-sans);
+}
+
+.covered { opacity: 0; }
 .word { white-space: nowrap; }
 nav { justify-content: end; gap: 0.1rem; }
 button { color: inherit; }

@@ -1,11 +1,15 @@
 import icons { Icon }
 import ./game
+import ./picture/layout
 import ./sound
 import ./stars { Stars }
 
 pub view Header() {
   <header>
-    <h1><Icon name={icons.mountain_snow}/>"Home Before the Melt"</h1>
+    <h1 class.covered={layout.needs_turning}>
+      <Icon name={icons.mountain_snow}/>"Home Before the Melt"
+    </h1>
+    if layout.needs_turning { <p id="advice">"Turn your phone upright for a larger map."</p> }
     <p id="map-title">
       // A long title wraps between its words, and never inside a date.
       <span>

@@ -18,7 +18,7 @@ test "on a phone's side, Last Light asks for it to be turned upright, and can st
   set_time_limit(120s)
   tab = open_on("last-light", each((640, 360), (844, 390)))
   expect tab.is_visible(advice)
-  tab.tap(spot(21, ".target"))
+  tab.tap(spot(21, ".wheel"))
   expect tally(tab)[0] == "1" and tab.is_visible(advice)
   tab.resize(360, 640)
   expect not tab.is_visible(advice)
@@ -49,7 +49,7 @@ fn expect_advice_if_due(tab: BrowserTab, is_wide: Bool) {
 // They're phones and tablets either way up, a square, and both sides of the header's two layouts.
 const windows: List<(Int, Int)> = [
   (480, 320), (568, 320), (640, 360), (360, 640), (760, 340), (761, 340), (844, 390), (844, 405),
-  (844, 420), (932, 430), (500, 500), (501, 500), (320, 480), (1024, 768),
+  (844, 420), (932, 430), (500, 500), (501, 500), (320, 480), (360, 320), (1024, 768),
 ]
 
 test "any map asks just when its numbers are too small on a wide touch screen, and hides nothing" {

@@ -42,9 +42,10 @@ pub fn Chart.size(self) -> Point {
 }
 
 // The picture is scaled to fit in a box on the screen, and is centered there.
+pub fn Chart.scale_in(self, box: Point) -> F64 { min(box.x / @size().x, box.y / @size().y) }
+
 pub fn Chart.from_screen(self, pixel: Point, box: Point) -> Point {
-  scale = min(box.x / @size().x, box.y / @size().y)
-  (pixel - box / 2.0) / scale + @size() / 2.0
+  (pixel - box / 2.0) / @scale_in(box) + @size() / 2.0
 }
 
 // Everything is drawn through this, and it bends the grid a little so that the stream meanders.

@@ -10,7 +10,7 @@ path { stroke-linecap: round; stroke-linejoin: round; }
 .sunk .pool { opacity: 1; scale: 1; }
 .pool circle { fill: #2b93b4b8; }
 .pool path { fill: none; stroke: #e9fbff; stroke-width: 1.8; }
-.countdown { fill: var(--ink); font: 700 19px var(--font-sans); }
+.countdown { fill: var(--ink); font-family: var(--font-sans); font-weight: 700; }
 
 .door, .wheel { transition: rotate 0.45s cubic-bezier(0.3, 1.4, 0.6, 1); }
 .arms { fill: none; stroke: #55351f; stroke-width: 3; }

@@ -1,6 +1,8 @@
 // The small drawings. Each is centered on the origin, and its colors are in figures.css.
 import ../rules/scene { Outlook }
 
+pub const countdown_size = 19.0
+
 const stone_outline =
   "M -19 -3 Q -18 -16 -5 -18 Q 9 -20 16 -11 Q 22 -1 17 10 Q 11 19 -2 18 Q -20 15 -19 -3 Z"
 
@@ -16,7 +18,7 @@ pub view Stone(outlook: Outlook, turn: Int = 0, is_stood_on: Bool = false) {
       <path d="M -9 -3 q 3 -4 6 0 t 6 0 t 6 0 M -9 5 q 3 -4 6 0 t 6 0 t 6 0"/>
     </g>
     if outlook is :dry_for(minutes) {
-      <text class="countdown" y={if is_stood_on { 7 } else { 0 }}>
+      <text class="countdown" font-size={countdown_size} y={if is_stood_on { 7 } else { 0 }}>
         "{minutes}"
       </text>
     }
