@@ -14,7 +14,7 @@ with open_browser() as browser:
     tab.tap("nav button")
     tab.tap(".cards a")
     tab.expect_text("#map-title", "1. First Ford")
-    time.sleep(0.6)
+    time.sleep(1)
     for minute, number in enumerate(QUICKEST, 1):
         tab.tap(spot(number))
         tab.expect_text(MINUTE, str(minute))

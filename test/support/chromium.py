@@ -43,13 +43,16 @@ class Browser:
         os.close(its_output)
         self.requests, self.replies = open(requests, "wb"), open(replies, "rb")
 
-    def call(self, method, session=None, **params):
+    def send(self, method, session=None, **params):
         self.calls += 1
         request = {"id": self.calls, "method": method, "params": params}
         if session:
             request["sessionId"] = session
         self.requests.write(json.dumps(request).encode() + b"\0")
         self.requests.flush()
+
+    def call(self, method, session=None, **params):
+        self.send(method, session, **params)
         while True:
             text = bytearray()
             while (byte := self.replies.read(1)) != b"\0":
@@ -101,16 +104,19 @@ class Tab:
         self.call("Page.navigate", url=f"{self.browser.site}/?map={slug}")
         self.expect_text("#map-title", title)
 
+    def middle(self, selector):
+        self.expect(f"document.querySelector({selector!r}) !== null", True)
+        box = self.ask(f"document.querySelector({selector!r}).getBoundingClientRect().toJSON()")
+        return {"x": box["x"] + box["width"] / 2, "y": box["y"] + box["height"] / 2}
+
     def touch(self, kind, selector=None):
-        points = []
-        if selector:
-            self.expect(f"document.querySelector({selector!r}) !== null", True)
-            box = self.ask(f"document.querySelector({selector!r}).getBoundingClientRect().toJSON()")
-            points = [{"x": box["x"] + box["width"] / 2, "y": box["y"] + box["height"] / 2}]
+        points = [self.middle(selector)] if selector else []
         self.call("Input.dispatchTouchEvent", type=kind, touchPoints=points)
 
     def tap(self, selector):
-        self.touch("touchStart", selector)
+        # On a busy machine, waiting for a reply would turn the tap into a held finger.
+        points = [self.middle(selector)]
+        self.browser.send("Input.dispatchTouchEvent", self.session, type="touchStart", touchPoints=points)
         self.touch("touchEnd")
 
 
