@@ -5,7 +5,7 @@ A puzzle for the browser, in HTML and SVG. A surveyor has to fetch her markers f
 It's written in Stet, whose pages are experimental. It has only been tried in Chromium.
 
     stet run --watch    # serves it at http://127.0.0.1:8080, and needs Node 22.15 or later
-    stet test           # some of the tests need Chromium
+    stet test --scripts # some of the tests need Chromium, and the scripts need Python 3 too
     stet prove
     stet release        # writes the site to site/dist
 
@@ -39,6 +39,13 @@ It's written in Stet, whose pages are experimental. It has only been tried in Ch
 - **Its address** is the ordinary name and `-turned`, as in `?map=first-ford-turned`, `?map=2027-01-08-turned` or `?map=7-turned`. Its title ends in ", turned".
 - **Each version has its own best time, route and pencil line,** and playing one never changes the other's. First Ford's tips are for the ordinary map only. "Next map" leads where it does from the ordinary map, and turned maps play no part in which survey opens without a link.
 - **A map has no turned version if no trip would get her home on it,** since every map has to have a trip that works. That's so of Five Gates, and of about one daily or uncharted map in thirteen. The card then says so, and isn't a link. The turned address opens the ordinary map as it was left, with a warning that says why.
+
+### Limits
+
+- **A map that can't be finished turned has no turned version,** and nothing else about it may be changed to give it one.
+- **Leaving a map makes Start over final.** Undo can't bring the old route back after a reload, a visit to another map, or a change to that route in another tab. The best time stays.
+- **A logbook that's edited by hand** is believed unless an entry is bad. An entry's par isn't compared with its map's, so 3 minutes against a par of 3 stands on First Ford, and can't be beaten. An edit that leaves the logbook no longer JSON, such as a missing quote, makes all of it unreadable. The next finish then starts a new one, and the old text is set aside under the key `logbook.unread`.
+- **The hop keys go by their letters,** and not by their places on the keyboard. Tab and Enter serve other layouts.
 
 ## The rules
 
@@ -101,8 +108,6 @@ They cover the rules, and not the page round them. So for everything below, thes
 
 The compiler checks that the page enters a score in no other way. That check doesn't cover what the page writes straight to the browser's storage, as it does to drop bad entries.
 
-Any edit by hand that doesn't make an entry bad is believed. An entry's par isn't compared with its map's, so 3 minutes against a par of 3 stands on First Ford, and can't be beaten. An edit that leaves the logbook no longer JSON, such as a missing quote, makes all of it unreadable. The next finish then starts a new one, and the old text is set aside under the key `logbook.unread`.
-
 ### Checked as it runs
 
 A slip in one of these would be a panic. That none happens is only tested.
@@ -118,6 +123,10 @@ A slip in one of these would be a panic. That none happens is only tested.
 - That an ordinary map can't be finished without flipping a gate. It's tested for the nine surveys and twenty uncharted maps, and for the rest it's only the builder's aim.
 - That each stone is laid in its own channel, and each gate's deck on its own gate.
 - That Undo brings back each earlier route in turn, with its pencil line, and takes back a Rejoin in one step. It remembers the last 1,000.
+- That a page shows what was last saved, and that each kind of change starts from it, whether or not the page heard of the save. test/back.py tries Back with Chromium's back/forward cache. A browser has no lock on its storage, so if two tabs change one route within a few milliseconds, one change may be lost.
+- That no press meant for a dialog reaches the map, by finger, mouse or key, and that the score opens by itself just when it should.
+- That no note comes late. test/sound.py checks which notes play, in a Chromium that keeps a page silent until it's pressed.
+- That the advice to turn the phone shows just when it should and hides nothing, on four maps in fifteen windows.
 - That looking changes nothing, and shows what a mouse does. It's tried on each spot of the first survey, with the slider before, at and beyond the route's end.
 - The gestures and keys, and all that the page draws and says. The page tests compare the first survey, and the second, where one gate feeds another, with answers that were worked out by hand. On the largest survey, turned and not, a daily map and an uncharted one, they play the quickest trip, and compare the stones with the rules after each flip.
 - That on each survey the slider's par, gate marks and flags keep clear of each other, and the units of water can be read at 360 by 640. On two surveys, that she doesn't hide the number of the stone under her. A gate's preview may cover some units while it shows.
@@ -128,7 +137,7 @@ Nobody has listened to the sound, or tried the page with a screen reader or on a
 
 ## The code
 
-In site/src, rules/ has the water, the trip, the ways on from a pencil line, the solver and the score, and maps/ builds the maps, and names their ordinary and turned versions. outing.stet ties a map to the trip across it and its pencil line. None of those has vars or views. game.stet holds the game in progress, notebook.stet keeps its route and line in the browser, picture/ draws the map, and the rest is the bars and dialogs round it.
+In site/src, rules/ has the water, the trip, the ways on from a pencil line, the solver and the score, and maps/ builds the maps, and names their ordinary and turned versions. outing.stet ties a map to the trip across it and its pencil line. None of those has vars or views. game.stet holds the game in progress and the one dialog that's open, notebook.stet keeps its route and line in the browser, picture/ draws the map, and the rest is the bars and dialogs round it.
 
 The page uses Stet's look, icons, dialogs, toasts, shortcuts and extra/undo. It leaves these parts:
 
