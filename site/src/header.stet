@@ -9,7 +9,9 @@ pub view Header() {
     <h1 class.covered={layout.needs_turning}>
       <Icon name={icons.mountain_snow}/>"Home Before the Melt"
     </h1>
-    if layout.needs_turning { <p id="advice">"Turn your phone upright for a larger map."</p> }
+    if layout.needs_turning {
+      <p id="advice">"Turn your phone upright for a larger map."</p>
+    }
     <p id="map-title">
       // A long title wraps between its words, and never inside a date.
       <span>

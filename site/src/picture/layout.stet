@@ -38,8 +38,8 @@ task measure_room {
   await page.watch_rect("#map", box => @room = box.map(it => Point { x: it.width, y: it.height }))
 }
 
-pub live needs_turning = @room is some(box)
-  and countdown_size * @chart.scale_in(box) < smallest_legible_pixels
+pub live needs_turning =
+  @room is some(box) and countdown_size * @chart.scale_in(box) < smallest_legible_pixels
 
 pub live chart = Chart(game.valley, @is_upright)
 pub live tent = @chart.knoll(game.valley.spots[game.valley.camp].place)
