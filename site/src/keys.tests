@@ -1,5 +1,5 @@
-import test_tabs { BrowserTab, css, open_tab }
-import ./first_ford { spot, spots_with, tally }
+import test_tabs { BrowserTab, css, open_tab, wait }
+import ./first_ford { hop, quickest, spot, spots_with, tally, traced_route }
 
 with test_tabs
 
@@ -7,6 +7,15 @@ test "the letters hop the way that they point, and do nothing where there's no s
   tab = open_tab("/")
   for key in ["x", "q", "q", "w", "w", "c"] { tab.press(key) }
   expect tally(tab) == ["5", "1/2"] and spots_with(tab, ".ring") == [5, 12]
+}
+
+test "the keys in README.md's first trip get her home at par" {
+  tab = open_tab("/?map=first-ford")
+  tab.resize(1280, 800)
+  for key in "q q w w c c e z c c z z".words() { tab.press(key) }
+  wait(1s)
+  expect traced_route(tab) == quickest
+  expect tab.is_visible("Home in 12 minutes") and tab.count(css(".award .earned")) == 3
 }
 
 test "the letters follow the map when it's turned upright" {
@@ -28,6 +37,14 @@ test "keys move the slider as far as its ends, undo, and start over" {
   expect tally(tab)[0] == "1"
   tab.press("r")
   expect tally(tab)[0] == "0"
+}
+
+test "Start over is no step for Undo when she's in camp with no pencil line" {
+  tab = open_tab("/")
+  hop(tab, [16, 7])
+  for key in ["r", "r"] { tab.press(key) }
+  tab.click("Undo")
+  expect traced_route(tab) == [16, 7] and tally(tab)[0] == "2"
 }
 
 test "Tab goes through the spots next to her, and Enter hops" {

@@ -1,5 +1,6 @@
 import test_tabs { css, open_blank_tab, open_tab, role, wait }
 import ./first_ford { choose, finish, hop, quickest, tally, title }
+import ./maps/atlas { MapId, Survey }
 
 with test_tabs
 
@@ -24,6 +25,26 @@ test "a finish leads on to the next survey, and so does the next visit" {
   tab.back()
   expect title(tab) == "1. First Ford"
   expect title(open_tab("/")) == "2. Plover Flats"
+}
+
+test "the last survey leads on to an uncharted stream" {
+  set_time_limit(120s)
+  tab = open_tab("/?map=last-light")
+  finish(tab, MapId.survey(:last_light).build().best.route[1..].map(to => Int(to)))
+  tab.click("Next map")
+  expect title(tab).starts_with("Uncharted stream") and tally(tab) == ["0", "0/4"]
+  expect tab.count(role(:dialog)) == 0
+}
+
+test "the bare address opens the first survey with no best time, or else First Ford" {
+  (unfinished, opened) = each<(Survey?, Str)>((:driftwood, "5. Driftwood"), (none, "1. First Ford"))
+  times = Survey.all
+    .filter(survey => survey != unfinished)
+    .map(survey => `"` + MapId.survey(survey).slug() + `":{"minutes":50,"par":42}`)
+  tab = open_blank_tab()
+  tab.store(:local, "logbook", `{"best":{` + times.join(",") + `}}`)
+  tab.visit("/")
+  expect title(tab) == opened
 }
 
 test "the list keeps the best of two tabs' trips, even after a reload" {
@@ -55,9 +76,21 @@ test "a friend who's sent an uncharted map's address gets the same map" {
   expect friend.texts(css("main")) == tab.texts(css("main"))
 }
 
+test "another spelling of a map's name opens that map as it was left, and is put right" {
+  tab = open_tab("/?map=first-ford")
+  hop(tab, [16, 7])
+  tab.visit("/?map=first_ford")
+  expect tab.address() == "/?map=first-ford" and tally(tab)[0] == "2"
+  expect tab.texts(css(".toasts")).join("") == ""
+  tab.visit("/?map=007-turned")
+  expect tab.address() == "/?map=7-turned" and title(tab) == "Uncharted stream 7, turned"
+  expect tab.texts(css(".toasts")).join("") == ""
+}
+
 test "a link to no map says so, and opens the season" {
   tab = open_tab("/?map=atlantis")
   expect title(tab) == "1. First Ford" and tab.is_visible("That link doesn’t lead to a map.")
+  expect tab.has_text(css(".toasts"), "That link")
 }
 
 test "a logbook that can't be read doesn't stop the game" {

@@ -1,5 +1,5 @@
 import json
-import test_tabs { BrowserTab, css, open_blank_tab, open_tab, role, wait }
+import test_tabs { BrowserTab, becomes_true, css, open_blank_tab, open_tab, role, wait }
 import ./first_ford {
   choose, finish, hop, message, pencil_line, quickest, spots_with, tally, traced_route,
 }
@@ -102,6 +102,26 @@ test "if the route can't be saved, the page says so once and the game goes on" {
   hop(tab, [16, 7, 11])
   expect tally(tab) == ["3", "1/2"]
   expect tab.screen().split_text("This browser couldn’t save the route.").list().size == 2
+}
+
+test "the warning comes again only once a save has worked, which saves the hops that were missed" {
+  warning = "This browser couldn’t save the route."
+  tab = open_tab("/")
+  hop(tab, [16])
+  tab.set_storage_full(true)
+  hop(tab, [7])
+  expect tab.is_visible(warning)
+  expect becomes_true(30s, () => not tab.is_visible(warning))
+  hop(tab, [11])
+  expect not tab.is_visible(warning)
+  tab.set_storage_full(false)
+  hop(tab, [5])
+  expect tab.stored(:local, "route/first-ford") == "[15,16,7,11,5]"
+  tab.set_storage_full(true)
+  hop(tab, [13])
+  expect tab.is_visible(warning)
+  tab.reload()
+  expect traced_route(tab) == [16, 7, 11, 5] and tally(tab)[0] == "4"
 }
 
 fn open_saved(route: Str, line: Str) -> BrowserTab {
@@ -297,4 +317,45 @@ test "another tab's finish neither opens the score, nor is shown in one that's o
   tab.store(:local, "route/first-ford", finished.replace("[15,", "[15,21,15,"))
   wait(1s)
   expect tally(tab)[0] == "14" and tab.count(role(:dialog)) == 0
+}
+
+test "another tab's finish leaves Maps or the help open, and Maps shows its best time" {
+  (button, name) = each(("Maps", "Choose a map"), ("How to play", "How to play"))
+  (one, twin) = (open_tab("/?map=first-ford"), open_tab("/?map=first-ford"))
+  one.click(button)
+  finish(twin, quickest)
+  expect one.count(css("dialog")) == 1 and one.name_of(css("dialog")) == name
+  if button == "Maps" {
+    expect one.texts(css(".cards a"))[0] == "1. First Ford 1 gate, 2 markers 12 min"
+    expect one.count(css(".cards .earned")) == 3
+  }
+
+  one.click("Close")
+  wait(2s)
+  expect tally(one) == ["12", "2/2"] and message(one) == "Home and dry, with every marker."
+  expect one.count(css("dialog")) == 0
+}
+
+test "another tab's hop stops Play" {
+  (one, twin) = (open_tab("/?map=first-ford"), open_tab("/?map=first-ford"))
+  one.click("Play")
+  wait(2s)
+  expect one.is_visible("Pause")
+  hop(twin, [16])
+  wait(2s)
+  expect one.is_visible("Play") and tally(one)[0] == "1"
+}
+
+test "another tab's hop makes Start over final, and the best time stays" {
+  one = open_tab("/?map=first-ford")
+  finish(one, quickest)
+  one.click("Try again")
+  twin = open_tab("/?map=first-ford")
+  hop(twin, [21])
+  one.click("Undo")
+  for tab in [one, twin] {
+    expect tally(tab) == ["0", "0/2"] and traced_route(tab) == []
+  }
+
+  expect one.is_disabled("Undo") and one.count(css("#map-title .earned")) == 3
 }
