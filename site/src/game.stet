@@ -1,36 +1,19 @@
 // The game in progress, and everything that the player can do to it.
-import json
-import router
-import storage
-import widgets/toasts
-import ./maps/atlas { MapId, Survey }
+import ./address
+import ./logbook
+import ./maps/atlas { MapId }
 import ./maps/version { Version }
 import ./narration { Notice }
 import ./notebook
 import ./outing { Outing }
 import ./rules/hint { Hint }
 import ./rules/scene { Scene }
-import ./rules/score { Logbook, Score }
 import ./rules/water { Minute }
 import ./sound { Cue }
 
 const playback_minute = 400ms
-const logbook_key = "logbook"
 
-live logbook = storage.slot(logbook_key, Logbook(), from_text: Logbook.from_text)
-var has_warned_of_damage = false
-
-task warn_of_damage {
-  run while @logbook.is_unreadable or @logbook.value.had_bad_entries
-
-  if @has_warned_of_damage { return }
-  @has_warned_of_damage = true
-  toasts.show("Some saved best times couldn’t be read.", kind: :warning)
-}
-
-live linked_slug = router.query("map")
-
-var outing = as_left(linked_map())
+var outing = as_left(address.wanted_map())
 
 // What the notebook had for this map when the page last read or wrote it. The outing can be ahead
 // of that, if a save has failed.
@@ -62,31 +45,12 @@ pub live hinted_spot = if @notice is some(:hint(advice) | :last_chance(advice)) 
   none
 }
 
-// Without a link to a map, the player gets the first survey that they haven't finished.
-fn linked_map() -> Version {
-  surveys = Survey.all.map(survey => Version.ordinary(:survey(survey)))
-  unfinished = surveys.first_where(survey => best_score(survey) is none)
-  Version.from_slug(@linked_slug else "") else unfinished else surveys[0]
-}
-
 task follow_address {
-  restart on @linked_slug
+  restart on address.slug
 
-  if @linked_slug is some(slug) and Version.from_slug(slug) is none {
-    toasts.show("That link doesn’t lead to a map.", kind: :warning)
-  }
-
-  wanted = linked_map()
+  wanted = address.wanted_map()
   if wanted != @map { open(wanted) }
-  if wanted.is_turned and not @map.is_turned {
-    toasts.show(
-      "That map has no way home with its gates turned, so this is the ordinary one.",
-      kind: :warning,
-    )
-  }
-
-  // The address always names the map, so that it can be shared, and Back can return to it.
-  if @linked_slug != @map.slug() { router.replace("?map={@map.slug()}") }
+  address.correct_to(@map)
 }
 
 fn open(wanted: Version) {
@@ -132,7 +96,6 @@ fn keep_change() {
 }
 
 pub fn any_uncharted() -> MapId { :uncharted(u32(Random.below(1_000_000))) }
-pub fn best_score(played: Version) -> Score? { @logbook.value.best.get(played.slug()) }
 
 // Hops to a spot that's one or two hops away. If either hop is refused, she takes neither.
 pub fn go_to(goal: Size) {
@@ -157,21 +120,14 @@ pub fn rejoin() {
 fn land() {
   keep_change()
   sound.play(Cue.after(@trip))
-  if @trip.is_home() { arrive() }
+  if @trip.is_home() {
+    logbook.enter(@outing)
+    open_score_soon()
+  }
 }
 
-action arrive() {
+action open_score_soon() {
   restart if running
-
-  finished = @outing
-  latest = @logbook.change(it => {
-    finished.enter_in(edit it)
-    it
-  })
-
-  // The slot saves nothing unless this was a best time, and the bad entries have to go either way.
-  // If they can't, no time is lost, and the next load warns of them again.
-  if latest.had_bad_entries { _ = Storage.set(:local, logbook_key, json.encode(latest)) }
 
   // Her last hop plays out first. Whatever the player turns to meanwhile stops this action.
   if @dialog is not none { return }
@@ -180,7 +136,7 @@ action arrive() {
 }
 
 pub fn open_dialog(wanted: Modal) {
-  arrive.stop()
+  open_score_soon.stop()
   @dialog = wanted
 }
 
@@ -201,7 +157,7 @@ pub fn take_back() {
 }
 
 pub fn look_at(wanted: Int) {
-  arrive.stop()
+  open_score_soon.stop()
   if @dialog is some(:score) { close_dialog() }
   pause_at(wanted)
 }
@@ -233,7 +189,7 @@ pub fn play_or_pause() {
 pub action play() {
   restart if running
 
-  arrive.stop()
+  open_score_soon.stop()
   last = if @trip.is_home() { @trip.minutes() } else { @trip.valley.flood_minute }
   @notice = none
   if @minute == @trip.minutes() or @minute >= last { @minute = 0 }

@@ -1,5 +1,6 @@
 import icons { Icon }
 import ./game
+import ./logbook
 import ./picture/layout
 import ./sound
 import ./stars { Stars }
@@ -17,7 +18,7 @@ pub view Header() {
       <span>
         for i, word in game.map.title().words().list() key i { <span class="word">{word}</span>" " }
       </span>
-      if game.best_score(game.map) is some(best) { <Stars count={best.stars()}/> }
+      if logbook.best_score(game.map) is some(best) { <Stars count={best.stars()}/> }
     </p>
     <nav>
       <button class="ghost" on.click={game.open_dialog(:maps)}>

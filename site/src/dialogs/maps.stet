@@ -1,6 +1,7 @@
 import time
 import widgets/dialog { Dialog }
 import ../game
+import ../logbook
 import ../maps/atlas { Survey }
 import ../maps/version { Version }
 import ../stars { Stars }
@@ -69,7 +70,7 @@ view OtherVersion(on.follow) {
 }
 
 view MapLink(map: Version, title: Str, detail: Str, on.follow) {
-  live best = game.best_score(map)
+  live best = logbook.best_score(map)
 
   <a href="?map={map.slug()}" aria-current={if map == game.map { "page" }} on.click={on.follow()}>
     <strong>{title}</strong>

@@ -1,11 +1,12 @@
 import widgets/dialog { Dialog }
 import ../game
+import ../logbook
 import ../stars { Stars }
 
 pub view Result(on.close) {
   var next = game.map.id.next() else game.any_uncharted()
   live score = game.score
-  live best = game.best_score(game.map)
+  live best = logbook.best_score(game.map)
 
   <Dialog aria-label="Your score" on.close={on.close()}>
     <div class="result">
