@@ -4,6 +4,7 @@ import ./controls { Controls }
 import ./dialogs/double_press
 import ./dialogs/help { Help }
 import ./dialogs/maps { Maps }
+import ./dialogs/modal
 import ./dialogs/result { Result }
 import ./game
 import ./header { Header }
@@ -22,10 +23,10 @@ view Page() {
     <Header/>
     <Board/>
     <Controls/>
-    match game.dialog {
-      some(:score) => <Result on.close={game.close_dialog()}/>
-      some(:maps) => <Maps on.close={game.close_dialog()}/>
-      some(:help) => <Help on.close={game.close_dialog()}/>
+    match modal.shown {
+      some(:score) => <Result on.close={modal.close()}/>
+      some(:maps) => <Maps on.close={modal.close()}/>
+      some(:help) => <Help on.close={modal.close()}/>
       none => {}
     }
     <toasts.ToastList/>

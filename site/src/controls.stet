@@ -1,26 +1,28 @@
 // The bar under the map.
 import icons { Icon }
+import ./dialogs/modal
 import ./game
 import ./maps/version { Version }
 import ./narration
+import ./slider
 import ./timeline { Timeline }
 
-live message = if game.notice is some(notice) {
+live message = if slider.notice is some(notice) {
   narration.explain(notice)
 } else if game.offer is some(offer) {
   narration.describe_offer(offer)
-} else if game.play.running {
+} else if slider.play.running {
   "The afternoon wears on, and the water rises."
 } else {
   narration.narrate(game.scene, game.trip)
 }
 
 live is_teaching = game.map == Version.ordinary(:survey(:first_ford))
-  and game.notice is none
+  and slider.notice is none
   and game.offer is none
-  and game.minute == game.trip.minutes()
+  and slider.minute == game.trip.minutes()
 
-live is_trouble = game.notice is some(:refused(_, _, _)) or game.scene.trip.is_stranded()
+live is_trouble = slider.notice is some(:refused(_, _, _)) or game.scene.trip.is_stranded()
 
 pub view Controls() {
   <footer>
@@ -36,7 +38,7 @@ pub view Controls() {
     </div>
     <div class="buttons">
       if game.trip.is_home() {
-        <button class="primary" on.click={game.open_dialog(:score)}>
+        <button class="primary" on.click={modal.open(:score)}>
           <Icon name={icons.star}/>"Score"
         </button>
       } else {

@@ -1,32 +1,21 @@
 // The game in progress, and everything that the player can do to it.
 import ./address
+import ./dialogs/modal
 import ./logbook
 import ./maps/atlas { MapId }
 import ./maps/version { Version }
-import ./narration { Notice }
 import ./notebook
 import ./outing { Outing }
 import ./rules/hint { Hint }
 import ./rules/scene { Scene }
-import ./rules/water { Minute }
+import ./slider
 import ./sound { Cue }
-
-const playback_minute = 400ms
 
 var outing = as_left(address.wanted_map())
 
 // What the notebook had for this map when the page last read or wrote it. The outing can be ahead
 // of that, if a save has failed.
 var last_entry = notebook.entry_for(@outing.map)
-
-pub var notice: Notice? = none
-
-// They share one var, so that two can't be open at once.
-pub type Modal = score | maps | help
-pub var dialog: Modal? = none
-
-// Where the time slider is. It can be before the route's end, or after it.
-pub var minute: Minute = @outing.trip.minutes()
 
 pub live map = @outing.map
 pub live puzzle = @outing.puzzle
@@ -35,15 +24,17 @@ pub live pencil = @outing.pencil
 pub live can_undo = @outing.can_undo()
 pub live can_start_over = @trip.minutes() > 0 or @pencil is not none
 pub live valley = @puzzle.best.valley
-pub live scene = Scene(@trip, @minute)
+pub live scene = Scene(@trip, slider.minute)
 pub live score = @outing.score()
-pub live offer = @outing.offer(@minute)
+pub live offer = @outing.offer(slider.minute)
 
-pub live hinted_spot = if @notice is some(:hint(advice) | :last_chance(advice)) {
+pub live hinted_spot = if slider.notice is some(:hint(advice) | :last_chance(advice)) {
   some(advice.spot)
 } else {
   none
 }
+
+task start_at_route_end { slider.pause_at(@trip.minutes()) }
 
 task follow_address {
   restart on address.slug
@@ -56,7 +47,7 @@ task follow_address {
 fn open(wanted: Version) {
   @outing = as_left(wanted)
   @last_entry = notebook.entry_for(@map)
-  show_latest()
+  show_new_route()
 }
 
 // If there's no such turned version, it's the ordinary map, with that one's own route and line.
@@ -84,7 +75,7 @@ fn catch_up() {
   if entry == @last_entry { return }
   @last_entry = entry
   @outing.take_up(entry.route, entry.pencil)
-  show_latest()
+  show_new_route()
 }
 
 // Only the player's own changes are saved. A page that wrote back what it had read could undo
@@ -92,29 +83,34 @@ fn catch_up() {
 fn keep_change() {
   notebook.keep(@map, @trip.route, @pencil?.route else [])
   @last_entry = notebook.entry_for(@map)
-  show_latest()
+  show_new_route()
 }
+
+// Any score was the old route's, so this is what closes it for "Try again" and "Next map".
+fn show_new_route() { slider.leave_score_and_pause_at(@trip.minutes()) }
 
 pub fn any_uncharted() -> MapId { :uncharted(u32(Random.below(1_000_000))) }
 
 // Hops to a spot that's one or two hops away. If either hop is refused, she takes neither.
 pub fn go_to(goal: Size) {
   catch_up()
-  pause_at(@scene.trip.minutes())
+
+  // A pick that takes her nowhere leaves the score to come.
+  slider.pause_at(@scene.trip.minutes())
   if goal == @scene.trip.here() { return }
   before = copy @trip.route
-  landing = @outing.go_to(goal, @minute) catch refused {
-    @notice = :refused(refused.trip, refused.spot, refused.reason)
+  landing = @outing.go_to(goal, slider.minute) catch refused {
+    slider.show_notice(:refused(refused.trip, refused.spot, refused.reason))
     sound.play(:refusal)
     return
   }
 
-  if @trip.route == before { look_at(landing) } else { land() }
+  if @trip.route == before { slider.leave_score_and_pause_at(landing) } else { land() }
 }
 
 pub fn rejoin() {
   catch_up()
-  if @outing.rejoin(@minute) { land() }
+  if @outing.rejoin(slider.minute) { land() }
 }
 
 fn land() {
@@ -122,27 +118,9 @@ fn land() {
   sound.play(Cue.after(@trip))
   if @trip.is_home() {
     logbook.enter(@outing)
-    open_score_soon()
+    modal.open_score_soon()
   }
 }
-
-action open_score_soon() {
-  restart if running
-
-  // Her last hop plays out first. Whatever the player turns to meanwhile stops this action.
-  if @dialog is not none { return }
-  await sleep(600ms)
-  @dialog = :score
-}
-
-pub fn open_dialog(wanted: Modal) {
-  open_score_soon.stop()
-  @dialog = wanted
-}
-
-pub fn close_dialog() { @dialog = none }
-
-fn show_latest() { look_at(@trip.minutes()) }
 
 pub fn start_over() {
   catch_up()
@@ -156,45 +134,9 @@ pub fn take_back() {
   if @outing.take_back() { keep_change() }
 }
 
-pub fn look_at(wanted: Int) {
-  open_score_soon.stop()
-  if @dialog is some(:score) { close_dialog() }
-  pause_at(wanted)
-}
-
-// This leaves the score to come, as a press that takes her nowhere should.
-fn pause_at(wanted: Int) {
-  play.stop()
-  @notice = none
-  @minute = wanted.clamp(0, @trip.valley.flood_minute)
-}
-
 pub fn ask_for_hint() {
   advice = Hint.for_trip(@scene.trip) else return
   is_too_late = advice.minute < @scene.trip.minutes()
-  look_at(advice.minute)
-  @notice = if is_too_late { :last_chance(advice) } else { :hint(advice) }
-}
-
-pub fn replay() {
-  look_at(0)
-  play()
-}
-
-pub fn play_or_pause() {
-  if play.running { play.stop() } else { play() }
-}
-
-// Runs the slider along the route. Unless she gets home, it goes on until the flood.
-pub action play() {
-  restart if running
-
-  open_score_soon.stop()
-  last = if @trip.is_home() { @trip.minutes() } else { @trip.valley.flood_minute }
-  @notice = none
-  if @minute == @trip.minutes() or @minute >= last { @minute = 0 }
-  while @minute < last {
-    await sleep(playback_minute)
-    @minute += 1
-  }
+  slider.leave_score_and_pause_at(advice.minute)
+  slider.show_notice(if is_too_late { :last_chance(advice) } else { :hint(advice) })
 }

@@ -1,4 +1,5 @@
 import icons { Icon }
+import ./dialogs/modal
 import ./game
 import ./logbook
 import ./picture/layout
@@ -21,10 +22,10 @@ pub view Header() {
       if logbook.best_score(game.map) is some(best) { <Stars count={best.stars()}/> }
     </p>
     <nav>
-      <button class="ghost" on.click={game.open_dialog(:maps)}>
+      <button class="ghost" on.click={modal.open(:maps)}>
         <Icon name={icons.map}/>"Maps"
       </button>
-      <button class="ghost" aria-label="How to play" on.click={game.open_dialog(:help)}>
+      <button class="ghost" aria-label="How to play" on.click={modal.open(:help)}>
         <Icon name={icons.circle_question_mark}/><span class="wide-only">"How to play"</span>
       </button>
       <button

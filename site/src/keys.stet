@@ -3,6 +3,7 @@ import widgets/shortcuts { Command }
 import ./game
 import ./picture/gestures
 import ./picture/watch
+import ./slider
 
 pub type Action =
   | hop(right: Int, down: Int)
@@ -44,12 +45,16 @@ pub fn press(event: KeyEvent) {
     :hop(right, down) => gestures.hop_toward(right, down)
     :next_gate => watch.focus_next(footing => footing is :gate(_))
     :next_stone => watch.focus_next(footing => footing is :stone(_, _))
-    :earlier => game.look_at(game.minute - 1)
-    :later => game.look_at(game.minute + 1)
-    :play => game.play_or_pause()
+    :earlier => slide_by(-1)
+    :later => slide_by(1)
+    :play => slider.play_or_pause(game.trip)
     :hint => game.ask_for_hint()
     :rejoin => game.rejoin()
     :undo => game.take_back()
     :start_over => game.start_over()
   }
+}
+
+fn slide_by(minutes: Int) {
+  slider.leave_score_and_pause_at((slider.minute + minutes).clamp(0, game.valley.flood_minute))
 }

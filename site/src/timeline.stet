@@ -1,6 +1,7 @@
 // The time slider, over a chart of the rising melt with the route's events on it.
 import icons { Icon }
 import ./game
+import ./slider
 
 live trip = game.trip
 live flood = @trip.valley.flood_minute
@@ -12,10 +13,10 @@ pub view Timeline() {
   <div class="timeline">
     <button
       class="icon primary"
-      aria-label={if game.play.running { "Pause" } else { "Play" }}
-      on.click={game.play_or_pause()}
+      aria-label={if slider.play.running { "Pause" } else { "Play" }}
+      on.click={slider.play_or_pause(game.trip)}
     >
-      <Icon name={if game.play.running { icons.pause } else { icons.play }}/>
+      <Icon name={if slider.play.running { icons.pause } else { icons.play }}/>
     </button>
     <div class="track">
       <MeltChart/>
@@ -32,11 +33,11 @@ pub view Timeline() {
       <input
         type="range"
         aria-label="Time"
-        aria-valuetext="Minute {game.minute}"
+        aria-valuetext="Minute {slider.minute}"
         min="0"
         max={@flood}
-        value={game.minute}
-        on.input={game.look_at(value)}
+        value={slider.minute}
+        on.input={slider.leave_score_and_pause_at(value)}
       />
     </div>
     <p class="deadline">"Melt at " <strong>"{@flood}"</strong></p>

@@ -1,7 +1,7 @@
 // Once a press has closed a dialog, the second half of a double press lands on whatever was behind
 // it. Stet drops that for a button. This drops it for the map, before any handler there hears it.
 import browser
-import ../game
+import ./modal
 
 type Input = pointer | key
 
@@ -12,7 +12,7 @@ var recent: Input? = none
 var is_key_for_dialog = false
 
 task guard_map {
-  document.on_pointerup(_ => if game.dialog is not none { remember(:pointer) }, capture: true)
+  document.on_pointerup(_ => if modal.shown is not none { remember(:pointer) }, capture: true)
   document.on_pointerdown(
     event => if @recent is some(:pointer) { keep_off_map(event) },
     capture: true,
@@ -35,7 +35,7 @@ action remember(input: Input) {
 // The focus goes back to where it was before the dialog, which may be a spot.
 fn hear_key(event: KeyboardEvent) {
   if event.key is not "Enter" | " " { return }
-  if game.dialog is not none { remember(:key) }
+  if modal.shown is not none { remember(:key) }
   @is_key_for_dialog = @recent is some(:key) or (event.repeat and @is_key_for_dialog)
   if @is_key_for_dialog { keep_off_map(event) }
 }

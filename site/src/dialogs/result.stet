@@ -1,6 +1,7 @@
 import widgets/dialog { Dialog }
 import ../game
 import ../logbook
+import ../slider
 import ../stars { Stars }
 
 pub view Result(on.close) {
@@ -27,7 +28,7 @@ pub view Result(on.close) {
         </p>
       }
       <div class="row">
-        <button on.click={game.replay()}>"Watch the trip"</button>
+        <button on.click={slider.replay(game.trip)}>"Watch the trip"</button>
         <button on.click={game.start_over()}>"Try again"</button>
         <a class="button primary" autofocus href="?map={@next.slug()}">"Next map"</a>
       </div>

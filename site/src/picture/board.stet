@@ -2,6 +2,7 @@
 import ../game
 import ../narration
 import ../rules/way { Ending }
+import ../slider
 import ./channels { Channels, Gauges }
 import ./figures { Cross, Gain, Tent }
 import ./gestures
@@ -34,7 +35,7 @@ pub view Board() {
       <Trails valley={game.valley} chart={layout.chart}/>
       <Channels stream={game.valley.stream} chart={layout.chart} flow={game.scene.flow()}/>
       if game.pencil is some(line) { <PencilLine line={line} chart={layout.chart}/> }
-      <Route trip={game.trip} chart={layout.chart} now={game.minute}/>
+      <Route trip={game.trip} chart={layout.chart} now={slider.minute}/>
       if not @are_units_on_top { <WaterUnits/> }
       for spot in 0..game.valley.spots.size { <SpotButton spot={spot}/> }
       <Flood chart={layout.chart} has_risen={game.scene.is_flooded()}/>
@@ -105,7 +106,7 @@ view SpotButton(spot: Size) {
       <circle class="ring" class.hinted={game.hinted_spot == spot} r="26"/>
     }
     <SpotFigure scene={game.scene} chart={layout.chart} spot={spot}/>
-    if game.notice is some(:refused(_, refused, _)) and refused == spot {
+    if slider.notice is some(:refused(_, refused, _)) and refused == spot {
       <circle class="refused" r="26"/>
     }
     if game.offer?.ending == Ending.stopped(spot) {

@@ -1,4 +1,5 @@
 // Turns presses, drags and directions on the map into hops, and a held finger into a look.
+import ../dialogs/modal
 import ../game
 import ./layout
 import ./point { Point }
@@ -22,7 +23,7 @@ var current: Press? = none
 
 // The map may never hear a release once its spots have been replaced, or the score covers them.
 task end_press {
-  restart on game.map, game.dialog is some(:score)
+  restart on game.map, modal.shown is some(:score)
 
   @current = none
 }
