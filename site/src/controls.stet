@@ -3,6 +3,7 @@ import icons { Icon }
 import ./dialogs/modal
 import ./game
 import ./maps/version { Version }
+import ./moves
 import ./narration
 import ./slider
 import ./timeline { Timeline }
@@ -33,7 +34,7 @@ pub view Controls() {
         if @is_teaching and narration.tip(game.trip) is some(tip) { <em id="tip">" {tip}"</em> }
       </p>
       if game.offer is not none {
-        <button class="primary" aria-keyshortcuts="j" on.click={game.rejoin()}>"Rejoin"</button>
+        <button class="primary" aria-keyshortcuts="j" on.click={moves.rejoin()}>"Rejoin"</button>
       }
     </div>
     <div class="buttons">
@@ -42,12 +43,12 @@ pub view Controls() {
           <Icon name={icons.star}/>"Score"
         </button>
       } else {
-        <button on.click={game.ask_for_hint()}><Icon name={icons.lightbulb}/>"Hint"</button>
+        <button on.click={moves.ask_for_hint()}><Icon name={icons.lightbulb}/>"Hint"</button>
       }
-      <button disabled={not game.can_undo} on.click={game.take_back()}>
+      <button disabled={not game.can_undo} on.click={moves.take_back()}>
         <Icon name={icons.undo_2}/>"Undo"
       </button>
-      <button disabled={not game.can_start_over} on.click={game.start_over()}>
+      <button disabled={not game.can_start_over} on.click={moves.start_over()}>
         <Icon name={icons.rotate_ccw}/>"Start over"
       </button>
     </div>

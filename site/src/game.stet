@@ -1,17 +1,14 @@
-// The game in progress, and everything that the player can do to it.
+// The outing that's open, kept in step with the address and with what the notebook has saved.
 import ./address
-import ./dialogs/modal
-import ./logbook
 import ./maps/atlas { MapId }
 import ./maps/version { Version }
 import ./notebook
 import ./outing { Outing }
-import ./rules/hint { Hint }
 import ./rules/scene { Scene }
 import ./slider
-import ./sound { Cue }
 
-var outing = as_left(address.wanted_map())
+// Other files can only change it through `change`, so none of them can lose a saved route.
+pub var outing = as_left(address.wanted_map())
 
 // What the notebook had for this map when the page last read or wrote it. The outing can be ahead
 // of that, if a save has failed.
@@ -68,8 +65,7 @@ task follow_other_pages {
   }
 }
 
-// Takes up a route or a line that another tab or visit has saved. Every change starts with this,
-// since the page may not have heard of the save yet.
+// Takes up a route or a line that another tab or visit has saved.
 fn catch_up() {
   entry = notebook.entry_for(@map)
   if entry == @last_entry { return }
@@ -78,65 +74,24 @@ fn catch_up() {
   show_new_route()
 }
 
-// Only the player's own changes are saved. A page that wrote back what it had read could undo
-// another's save, of which it had seen just the route and not yet the line.
-fn keep_change() {
+// Makes one of the player's moves. `make_move` gets a copy of the outing as it was last saved, and
+// returns true to have that kept and saved, or false to have it dropped. This returns the same.
+pub fn change(make_move: fn(edit Outing) -> Bool) -> Bool {
+  // The page may not have heard of another's save yet.
+  catch_up()
+  var moved = @outing
+  if not make_move(edit moved) { return false }
+  @outing = moved
+
+  // Nothing else saves a route. A page that wrote back what it had read could undo another's save,
+  // of which it had seen just the route and not yet the line.
   notebook.keep(@map, @trip.route, @pencil?.route else [])
   @last_entry = notebook.entry_for(@map)
   show_new_route()
+  true
 }
 
 // Any score was the old route's, so this is what closes it for "Try again" and "Next map".
 fn show_new_route() { slider.leave_score_and_pause_at(@trip.minutes()) }
 
 pub fn any_uncharted() -> MapId { :uncharted(u32(Random.below(1_000_000))) }
-
-// Hops to a spot that's one or two hops away. If either hop is refused, she takes neither.
-pub fn go_to(goal: Size) {
-  catch_up()
-
-  // A pick that takes her nowhere leaves the score to come.
-  slider.pause_at(@scene.trip.minutes())
-  if goal == @scene.trip.here() { return }
-  before = copy @trip.route
-  landing = @outing.go_to(goal, slider.minute) catch refused {
-    slider.show_notice(:refused(refused.trip, refused.spot, refused.reason))
-    sound.play(:refusal)
-    return
-  }
-
-  if @trip.route == before { slider.leave_score_and_pause_at(landing) } else { land() }
-}
-
-pub fn rejoin() {
-  catch_up()
-  if @outing.rejoin(slider.minute) { land() }
-}
-
-fn land() {
-  keep_change()
-  sound.play(Cue.after(@trip))
-  if @trip.is_home() {
-    logbook.enter(@outing)
-    modal.open_score_soon()
-  }
-}
-
-pub fn start_over() {
-  catch_up()
-  if not @can_start_over { return }
-  @outing.start_over()
-  keep_change()
-}
-
-pub fn take_back() {
-  catch_up()
-  if @outing.take_back() { keep_change() }
-}
-
-pub fn ask_for_hint() {
-  advice = Hint.for_trip(@scene.trip) else return
-  is_too_late = advice.minute < @scene.trip.minutes()
-  slider.leave_score_and_pause_at(advice.minute)
-  slider.show_notice(if is_too_late { :last_chance(advice) } else { :hint(advice) })
-}

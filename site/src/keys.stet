@@ -1,6 +1,7 @@
 // The keyboard. The letters round S point the way, as on a compass.
 import widgets/shortcuts { Command }
 import ./game
+import ./moves
 import ./picture/gestures
 import ./picture/watch
 import ./slider
@@ -48,10 +49,10 @@ pub fn press(event: KeyEvent) {
     :earlier => slide_by(-1)
     :later => slide_by(1)
     :play => slider.play_or_pause(game.trip)
-    :hint => game.ask_for_hint()
-    :rejoin => game.rejoin()
-    :undo => game.take_back()
-    :start_over => game.start_over()
+    :hint => moves.ask_for_hint()
+    :rejoin => moves.rejoin()
+    :undo => moves.take_back()
+    :start_over => moves.start_over()
   }
 }
 

@@ -1,6 +1,7 @@
 import widgets/dialog { Dialog }
 import ../game
 import ../logbook
+import ../moves
 import ../slider
 import ../stars { Stars }
 
@@ -29,7 +30,7 @@ pub view Result(on.close) {
       }
       <div class="row">
         <button on.click={slider.replay(game.trip)}>"Watch the trip"</button>
-        <button on.click={game.start_over()}>"Try again"</button>
+        <button on.click={moves.start_over()}>"Try again"</button>
         <a class="button primary" autofocus href="?map={@next.slug()}">"Next map"</a>
       </div>
     </div>

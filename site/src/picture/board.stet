@@ -1,5 +1,6 @@
 // The map, with its layers in order.
 import ../game
+import ../moves
 import ../narration
 import ../rules/way { Ending }
 import ../slider
@@ -92,8 +93,8 @@ view SpotButton(spot: Size) {
     role="button"
     tabindex={if game.scene.trip.neighbors().has(spot) { 0 } else { -1 }}
     aria-label={@description}
-    on.keydown.enter={game.go_to(spot)}
-    on.keydown.space.prevent={game.go_to(spot)}
+    on.keydown.enter={moves.go_to(spot)}
+    on.keydown.space.prevent={moves.go_to(spot)}
     on.focus={watch.turn_to(spot)}
     on.blur={watch.turn_to(none)}
     on.pointerenter={if not event.touch { watch.turn_to(spot) }}

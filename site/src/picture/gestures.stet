@@ -1,6 +1,7 @@
 // Turns presses, drags and directions on the map into hops, and a held finger into a look.
 import ../dialogs/modal
 import ../game
+import ../moves
 import ./layout
 import ./point { Point }
 import ./watch
@@ -56,7 +57,7 @@ action look_if_held() {
 
 fn trace_to(pointer: Int, spot: Size) {
   @current = Press { pointer, spot, intent: :tracing }
-  game.go_to(spot)
+  moves.go_to(spot)
 }
 
 fn look_at(pointer: Int, spot: Size) {
@@ -87,7 +88,7 @@ pub fn move(event: PointerEvent) {
 
 pub fn release(event: PointerEvent) {
   if @current is some(held) and held.pointer == event.id and held.intent is :undecided(_) {
-    game.go_to(held.spot)
+    moves.go_to(held.spot)
   }
 
   cancel(event)
@@ -135,5 +136,5 @@ pub fn hop_toward(right: Int, down: Int) {
   from = spots[trip.here()].place
   next =
     trip.neighbors().first_where(to => layout.chart.heading(from, spots[to].place) == (right, down))
-  if next is some(spot) { game.go_to(spot) }
+  if next is some(spot) { moves.go_to(spot) }
 }
