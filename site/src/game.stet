@@ -12,7 +12,7 @@ pub var outing = as_left(address.wanted_map())
 
 // What the notebook had for this map when the page last read or wrote it. The outing can be ahead
 // of that, if a save has failed.
-var last_entry = notebook.entry_for(@outing.map)
+var last_saved = notebook.read(@outing.map)
 
 pub live map = @outing.map
 pub live puzzle = @outing.puzzle
@@ -43,18 +43,17 @@ task follow_address {
 
 fn open(wanted: Version) {
   @outing = as_left(wanted)
-  @last_entry = notebook.entry_for(@map)
+  @last_saved = notebook.read(@map)
   show_new_route()
 }
 
 // If there's no such turned version, it's the ordinary map, with that one's own route and line.
 fn as_left(wanted: Version) -> Outing {
-  resume(wanted) else resume(Version.ordinary(wanted.id)) else panic("an ordinary map always opens")
-}
-
-fn resume(wanted: Version) -> Outing? {
-  entry = notebook.entry_for(wanted)
-  Outing.resume(wanted, entry.route, entry.pencil)
+  var opened = Outing.start(wanted)
+    else Outing.start(Version.ordinary(wanted.id))
+    else panic("an ordinary map always opens")
+  opened.take_up(notebook.read(opened.map))
+  opened
 }
 
 // A page that's frozen, or kept for Back, hears of no save until it's shown again.
@@ -67,15 +66,15 @@ task follow_other_pages {
 
 // Takes up a route or a line that another tab or visit has saved.
 fn catch_up() {
-  entry = notebook.entry_for(@map)
-  if entry == @last_entry { return }
-  @last_entry = entry
-  @outing.take_up(entry.route, entry.pencil)
+  saved = notebook.read(@map)
+  if saved == @last_saved { return }
+  @last_saved = saved
+  @outing.take_up(saved)
   show_new_route()
 }
 
-// Makes one of the player's moves. `make_move` gets a copy of the outing as it was last saved, and
-// returns true to have that kept and saved, or false to have it dropped. This returns the same.
+// Makes one of the player's moves. `make_move` gets an up-to-date copy of the outing, and returns
+// true to have that kept and saved, or false to have it dropped. This returns the same.
 pub fn change(make_move: fn(edit Outing) -> Bool) -> Bool {
   // The page may not have heard of another's save yet.
   catch_up()
@@ -85,8 +84,8 @@ pub fn change(make_move: fn(edit Outing) -> Bool) -> Bool {
 
   // Nothing else saves a route. A page that wrote back what it had read could undo another's save,
   // of which it had seen just the route and not yet the line.
-  notebook.keep(@map, @trip.route, @pencil?.route else [])
-  @last_entry = notebook.entry_for(@map)
+  notebook.keep(@map, @outing.sketch())
+  @last_saved = notebook.read(@map)
   show_new_route()
   true
 }

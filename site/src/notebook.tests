@@ -247,12 +247,12 @@ test "a route that couldn't be saved is still there on coming back, until anothe
 type News = heard | came_back | missed
 type Edit = hop | undo | start_over | rejoin
 
-// Each is a route and a pencil line. The third differs from the second only in its line.
-const saved_elsewhere: List<(List<Size>, List<Size>)> = [
-  ([15, 16, 7, 11, 5, 13, 12, 18, 12, 20, 19, 21, 15], []),
-  ([15, 16, 7], [15, 21, 15, 16, 7, 11, 5]),
-  ([15, 16, 7], [15, 16, 7, 10]),
-  ([15], []),
+// The third differs from the second only in its line.
+const saved_elsewhere: List<Sketch> = [
+  Sketch { route: [15, 16, 7, 11, 5, 13, 12, 18, 12, 20, 19, 21, 15] },
+  Sketch { route: [15, 16, 7], pencil: [15, 21, 15, 16, 7, 11, 5] },
+  Sketch { route: [15, 16, 7], pencil: [15, 16, 7, 10] },
+  Sketch { route: [15] },
 ]
 
 fn drawing(outing: Outing) -> (List<Int>, List<Int>) {
@@ -264,15 +264,20 @@ test "whatever was saved elsewhere, and heard of or not, every change starts fro
   set_time_limit(180s)
   (news, change) = (News.all[each(0..News.all.size)], Edit.all[each(0..Edit.all.size)])
   tab = open_saved("[15,21]", "[15,21,19]")
-  for (route, line) in saved_elsewhere {
+  for saved in saved_elsewhere {
     if news is :came_back { tab.hide() }
-    tab.store(:local, "route/first-ford", json.encode(route), is_heard: news is :heard)
-    tab.store(:local, "pencil/first-ford", json.encode(line), is_heard: news is :heard)
+    tab.store(:local, "route/first-ford", json.encode(saved.route), is_heard: news is :heard)
+    tab.store(
+      :local,
+      "pencil/first-ford",
+      json.encode(saved.pencil else []),
+      is_heard: news is :heard,
+    )
     if news is :came_back { tab.show() }
 
     // This is what a reload would open.
-    var model =
-      Outing.resume(Version.ordinary(:survey(:first_ford)), route, line) else panic("it opens")
+    var model = Outing.start(Version.ordinary(:survey(:first_ford))) else panic("it opens")
+    model.take_up(saved)
     if news is not :missed {
       expect (traced_route(tab), pencil_line(tab)) == drawing(model)
     }

@@ -13,7 +13,7 @@ pub type Outing {
   pub readonly puzzle: Puzzle,
   pub readonly trip: Trip,
   pub readonly pencil: Trip? = none,
-  history: undo.History<Step> = undo.History<Step>.new(),
+  history: undo.History<Sketch> = undo.History<Sketch>.new(),
 }
   // The trip is on the map that's open.
   claim identical(some(@puzzle), @map.build())
@@ -21,10 +21,13 @@ pub type Outing {
   // So is any pencil line, and there's none once she's home.
   claim if @pencil is some(line) { identical(line.valley, @trip.valley) and not @trip.is_home() }
 
-// What Undo puts back. Only routes are kept, so it can't bring back another map.
-data Step { route: List<Size>, pencil: List<Size>? }
+// A route and any pencil line, as just their spots from camp. It's what Undo puts back and what the
+// notebook saves. It holds no map, so it can't bring back another.
+pub data Sketch { route: List<Size>, pencil: List<Size>? = none }
 
-fn Step.new(trip: Trip, pencil: Trip?) -> Step { Step { route: trip.route, pencil: pencil?.route } }
+fn Sketch.new(trip: Trip, pencil: Trip?) -> Sketch {
+  Sketch { route: trip.route, pencil: pencil?.route }
+}
 
 // A hop that wasn't allowed, and the trip that led up to it.
 pub data Refused { trip: Trip, spot: Size, reason: Refusal }
@@ -43,54 +46,41 @@ pub fn Outing.start(map: Version) -> Outing? {
   Outing { map, trip: built.start(), puzzle: built }
 }
 
-// Opens a map with the route and the pencil line that were kept. The rules judge each hop again,
-// since it may have been edited. She stops at the first that they refuse, but a line with such a
-// hop is dropped.
-pub fn Outing.resume(map: Version, route: [Size], line: [Size]) -> Outing? {
-  claim (result is none) == (map.build() is none)
-  claim if result is some(opened) { opened.map == map }
+// Replaces the route and the pencil line with saved ones. The rules judge each hop again, since it
+// may have been edited. She stops at the first that they refuse, but a line with such a hop is
+// dropped. Undo then takes the route back a hop at a time.
+pub fn Outing.take_up(edit self, saved: Sketch) {
+  claim @map == old @map
 
   // Any trip across this map comes back whole.
-  claim if result is some(opened) and is_trip(opened.puzzle.best.valley, route) {
-    opened.trip.route == route
-  }
+  claim if is_trip(@puzzle.best.valley, saved.route) { @trip.route == saved.route }
 
   // Whatever the line is, she takes no hop that isn't the route's.
-  claim if result is some(opened) {
-    every minute in 1..opened.trip.route.size { route.get(minute) == opened.trip.route[minute] }
-  }
+  claim every minute in 1..@trip.route.size { saved.route.get(minute) == @trip.route[minute] }
 
-  // The line comes back whole too, or not at all.
-  claim if result is some(opened) {
-    if line.size > 1 and is_trip(opened.puzzle.best.valley, line) and not opened.trip.is_home() {
-      opened.pencil is some(kept) and kept.route == line
-    } else {
-      opened.pencil is none
-    }
-  }
-
-  var resumed = try Outing.start(map)
-  resumed.take_up(route, line)
-  resumed
-}
-
-// Does as `resume` does on the map that's open, without the time that it takes to build one.
-pub fn Outing.take_up(edit self, route: [Size], line: [Size]) {
-  claim @map == old @map
-  claim if is_trip(@puzzle.best.valley, route) { @trip.route == route }
-  claim every minute in 1..@trip.route.size { route.get(minute) == @trip.route[minute] }
-  claim if line.size > 1 and is_trip(@puzzle.best.valley, line) and not @trip.is_home() {
+  // The line comes back whole too, or not at all. One with no hops counts as damaged.
+  claim if saved.pencil is some(line)
+      and line.size > 1
+      and is_trip(@puzzle.best.valley, line)
+      and not @trip.is_home() {
     @pencil is some(kept) and kept.route == line
   } else {
     @pencil is none
   }
 
-  trip = Trip.as_far_as_allowed(@trip.valley, route)
-  @redraw(trip, if line.size > 1 { Trip.along(trip.valley, line) } else { none })
-  @history = undo.History<Step>.new()
-  for minute in 0..trip.minutes() { @history.record(Step(trip.until(minute), @pencil)) }
+  trip = Trip.as_far_as_allowed(@trip.valley, saved.route)
+  pencil = if saved.pencil is some(line) and line.size > 1 {
+    Trip.along(trip.valley, line)
+  } else {
+    none
+  }
+
+  @redraw(trip, pencil)
+  @history = undo.History<Sketch>.new()
+  for minute in 0..trip.minutes() { @history.record(Sketch(trip.until(minute), @pencil)) }
 }
 
+pub fn Outing.sketch(self) -> Sketch { Sketch(@trip, @pencil) }
 pub fn Outing.can_undo(self) -> Bool { @history.can_undo() }
 pub fn Outing.score(self) -> Score { Score { minutes: @trip.minutes(), par: @puzzle.par() } }
 
@@ -139,11 +129,14 @@ pub fn Outing.go_to(edit self, goal: Size, from: Minute) -> Minute fails Refused
 
   if @trip.route.starts_with(longer.route) { return longer.minutes() }
 
-  @history.record(Step(@trip, @pencil))
+  @history.record(@sketch())
   pencil = if from >= @trip.minutes() or @has_better_line() { @pencil } else { some(@trip) }
 
   // Undo takes the hops back one at a time.
-  for route in routes[..routes.size - 1] { @history.record(Step { route, pencil: pencil?.route }) }
+  for route in routes[..routes.size - 1] {
+    @history.record(Sketch { route, pencil: pencil?.route })
+  }
+
   @redraw(longer, pencil)
   @trip.minutes()
 }
@@ -191,7 +184,7 @@ pub fn Outing.rejoin(edit self, minute: Minute) -> Bool {
   claim @trip.is_home() or identical(@pencil, old @pencil)
 
   offered = @offer(minute) else return false
-  @history.record(Step(@trip, @pencil))
+  @history.record(@sketch())
   @redraw(offered.trip, @pencil)
   true
 }
@@ -199,7 +192,7 @@ pub fn Outing.rejoin(edit self, minute: Minute) -> Bool {
 pub fn Outing.start_over(edit self) {
   claim @map == old @map and @trip.route.size == 1 and @pencil is none
 
-  @history.record(Step(@trip, @pencil))
+  @history.record(@sketch())
   @redraw(@puzzle.start(), none)
 }
 
@@ -207,9 +200,9 @@ pub fn Outing.start_over(edit self) {
 pub fn Outing.take_back(edit self) -> Bool {
   claim @map == old @map and result == old @can_undo()
 
-  var step = Step(@trip, @pencil)
-  if not @history.undo(edit step) { return false }
-  @redraw(@retrace(step.route), step.pencil.map(line => @retrace(line)))
+  var earlier = @sketch()
+  if not @history.undo(edit earlier) { return false }
+  @redraw(@retrace(earlier.route), earlier.pencil.map(line => @retrace(line)))
   true
 }
 

@@ -101,8 +101,8 @@ fn Drawing.after_rejoin(self) -> Drawing? {
 // First Ford's diagram is in first_ford.tests.
 test "a pick of two hops leaves one pencil line, which stays until both are undone" {
   traced: List<Size> = [15, 16, 7, 11, 5]
-  var played =
-    Outing.resume(Version.ordinary(:survey(:first_ford)), traced, []) else panic("it opens")
+  var played = Outing.start(Version.ordinary(:survey(:first_ford))) else panic("it opens")
+  played.take_up(Sketch { route: traced })
 
   // The last two begin by repeating a hop.
   (from, goal, between) = each<(Minute, Size, Size)>((2, 9, 10), (1, 10, 7), (3, 13, 5))
