@@ -91,7 +91,7 @@ fn describe_flip(scene: Scene, gate: Size) -> Text {
   "The gate swings over. {helped} time, and {harmed} it."
 }
 
-// A spot's tooltip, and its name for a screen reader.
+// A spot's name for a screen reader, and its caption at the map's edge.
 pub fn describe_spot(scene: Scene, spot: Size) -> Text {
   trip = scene.trip
   marker = if trip.markers_left().has(spot) { " with a marker" } else { "" }

@@ -14,8 +14,9 @@ pub fn Score.stars(self) -> Int {
   if @minutes <= @par { 3 } else if i128(@minutes) - 4 <= @par { 2 } else { 1 }
 }
 
-// The best score on each map, by the name that the map has in a link. Only `record` can change one.
-// `had_bad_entries` says whether any were left out when it was read.
+// The best score on each map, by the name that the map has in a link. A score gets in only from a
+// saved logbook, by `from_text`, or from a new finish, by `record`. `had_bad_entries` says whether
+// any were left out when it was read.
 pub type Logbook {
   pub readonly best: Map<Text, Score> = Map(),
   pub readonly had_bad_entries: Bool = false,
@@ -87,6 +88,8 @@ fn Logbook.from_entries(entries: [Entry]) -> Logbook {
   logbook
 }
 
+// Enters a new finish. app.stet lets only `Outing.enter_in` call this, so reading a saved logbook
+// can't. That's why the two share `keep_quicker` instead.
 pub fn Logbook.record(edit self, map: Str, score: Score) {
   claim @best.get(map) is some(kept) and kept.minutes <= score.minutes
   claim @best.get(map) == score or @best.get(map) == (old @best).get(map)

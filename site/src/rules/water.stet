@@ -197,18 +197,18 @@ spec fn Stream.gathered(self, to: Size, count: Size, minute: Int, setting: [Bool
   }
 
   from = count - 1
-  (junction, is_turned) = (@junctions[from], setting.get(from) == true)
+  (junction, is_flipped) = (@junctions[from], setting.get(from) == true)
   units = @gathered(from, from, minute, setting)
   @gathered(to, from, minute, setting)
-    + (if junction.leads_to(:left) == to { share(junction, :left, units, is_turned) } else { 0 })
-    + (if junction.leads_to(:right) == to { share(junction, :right, units, is_turned) } else { 0 })
+    + (if junction.leads_to(:left) == to { share(junction, :left, units, is_flipped) } else { 0 })
+    + (if junction.leads_to(:right) == to { share(junction, :right, units, is_flipped) } else { 0 })
 }
 
-spec fn share(junction: Junction, side: Side, units: Int, is_turned: Bool) -> Int {
+spec fn share(junction: Junction, side: Side, units: Int, is_flipped: Bool) -> Int {
   match junction.outlet {
     :bend(only, _) => if side == only { units } else { 0 }
     :fork(_, _) => if side == :left { (units + 1) / 2 } else { units / 2 }
-    :gate(_, _, first_open) => if (side == first_open) != is_turned { units } else { 0 }
+    :gate(_, _, first_open) => if (side == first_open) != is_flipped { units } else { 0 }
     :mouth => 0
   }
 }
