@@ -1,7 +1,6 @@
 import site
 import widgets/toasts
 import ./controls { Controls }
-import ./dialogs/double_press
 import ./dialogs/help { Help }
 import ./dialogs/maps { Maps }
 import ./dialogs/modal

@@ -27,6 +27,9 @@ class Browser:
         self.site = site
         self.calls = 0
         (its_input, requests), (replies, its_output) = os.pipe(), os.pipe()
+
+        # Chromium won't start as root with its sandbox on, and containers often run tests as root.
+        # It's only given this project's own site, on the loopback address, in a throwaway profile.
         flags = [
             "--headless", "--no-sandbox", "--remote-debugging-pipe", f"--user-data-dir={profile}",
             "--disable-background-networking", "--disable-component-update", "--no-first-run",

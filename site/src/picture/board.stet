@@ -1,4 +1,10 @@
 // The map, with its layers in order.
+//
+// A drag can begin on the tent, the surveyor or a spot, so each has an empty `on.pointermove`. With
+// that beside its `on.pointerdown`, Stet has it capture the pointer. The drag's moves and its
+// release then bubble up to the svg, even from outside the map.
+import browser
+import ../dialogs/double_press
 import ../game
 import ../moves
 import ../narration
@@ -20,6 +26,7 @@ pub view Board() {
   // If the svg heard presses itself, it would capture the pointer, and the spots couldn't.
   <div
     class="board"
+    on.mount={double_press.guard(element)}
     on.pointerdown={gestures.press_map(event)}
     on.contextmenu={gestures.refuse_menu(event)}
   >
@@ -45,7 +52,7 @@ pub view Board() {
         id="tent"
         transform={layout.tent.translate()}
         on.pointerdown={gestures.press(event, game.valley.camp)}
-        on.pointermove={}
+        on.pointermove={}  // This captures a drag, as the top of the file explains.
         on.pointerleave={watch.turn_to(none)}
       >
         <Tent/>
@@ -74,7 +81,7 @@ view Handle() {
     d="M -17 -49 H 17 V 8 H -17 Z"
     transform={foothold(game.scene.trip, layout.chart).translate()}
     on.pointerdown={gestures.press(event, game.scene.trip.here(), is_on_her: true)}
-    on.pointermove={}
+    on.pointermove={}  // This captures a drag, as the top of the file explains.
     on.pointerleave={watch.turn_to(none)}
   />
 }
@@ -84,7 +91,6 @@ view SpotButton(spot: Size) {
   live description = narration.describe_spot(game.scene, spot)
   live gain = if watch.gate is some(gate) { game.scene.minutes_gained(spot, gate) } else { 0 }
 
-  // The empty handler makes the spot follow a drag, whose moves then bubble up to the map.
   <g
     id="spot-{spot}"
     class="spot"
@@ -100,7 +106,7 @@ view SpotButton(spot: Size) {
     on.pointerenter={if not event.touch { watch.turn_to(spot) }}
     on.pointerleave={watch.turn_to(none)}
     on.pointerdown={gestures.press(event, spot, is_on_her: spot == game.scene.trip.here())}
-    on.pointermove={}
+    on.pointermove={}  // This captures a drag, as the top of the file explains.
   >
     <circle class="target" r={gestures.target_radius}/>
     if @is_open {
