@@ -1,5 +1,5 @@
-import test_tabs { BrowserTab, css, open_tab }
-import ./first_ford { countdowns, hop, spot, spots_with, tally, units }
+import test_tabs { css, open_tab }
+import ./helpers { countdowns, hop, points_left, spot, spots_with, tally, units, water_widths }
 
 with test_tabs
 
@@ -84,18 +84,10 @@ test "a channel is drawn as wide as its water, and the gate's arrow points down 
 
   // The gate's branches are the seventh and eighth stretches. Nine units are 4 + 8 × 3 wide.
   tab.type("Time", "6")
-  expect [7, 8].map(nth => water_width(tab, nth)) == ["28.0", "0.0"]
-  expect points_up(tab, ".wheel") and not points_up(tab, ".door")
+  expect water_widths(tab, [7, 8]) == "28.0 0.0"
+  expect points_left(tab, 11, ".wheel") and not points_left(tab, 11, ".door")
 
   hop(tab, [7, 5, 12])
-  expect [7, 8].map(nth => water_width(tab, nth)) == ["0.0", "28.0"]
-  expect points_up(tab, ".door") and not points_up(tab, ".wheel")
-}
-
-fn water_width(tab: BrowserTab, nth: Int) -> Text {
-  tab.attribute(css(".water path:nth-child({nth})"), "stroke-width") else panic("it has no width")
-}
-
-fn points_up(tab: BrowserTab, part: Str) -> Bool {
-  (tab.attribute(spot(11, part), "style") else panic("it isn't turned")).contains("-")
+  expect water_widths(tab, [7, 8]) == "0.0 28.0"
+  expect points_left(tab, 11, ".door") and not points_left(tab, 11, ".wheel")
 }

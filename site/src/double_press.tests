@@ -1,6 +1,8 @@
 import test_tabs { BrowserTab, css, open_blank_tab, open_tab, wait }
-import ./first_ford {
-  center, finish, hop, message, pencil_line, quickest, spot, tally, traced_route,
+import ./first_ford { quickest, quickest_as_saved }
+import ./helpers {
+  explanation, finish, hop, land, message, pencil_line, slide, spot, tally, traced_route,
+  wait_after_dialog,
 }
 
 with test_tabs
@@ -118,7 +120,7 @@ test "whichever press closes a dialog, the whole map ignores presses for half a 
     ("How to play", "Close"),
   )
   tab = open_phone()
-  tab.store(:local, "route/first-ford", "[15,16,7,11,5,13,12,18,12,20,19,21,15]")
+  tab.store(:local, "route/first-ford", quickest_as_saved)
   tab.tap(opener)
   tab.tap(closer)
   before = state(tab)
@@ -138,11 +140,11 @@ test "a second tap that stays down neither looks nor drags, even after the half 
   tab.tap("Close")
   wait(150ms)
   first = each(15, 11)
-  tab.finger_down(css("#map"), center(tab, first).0, center(tab, first).1)
+  land(tab, first)
   wait(1s)
-  tab.finger_move(css("#map"), center(tab, 16).0, center(tab, 16).1)
+  slide(tab, 16)
   tab.finger_up()
-  expect traced_route(tab) == [] and tab.texts(css(".caption, .gain")) == []
+  expect traced_route(tab) == [] and explanation(tab) == []
 }
 
 test "a key that's pressed twice or held in a dialog doesn't hop to the spot that gets the focus" {
@@ -176,7 +178,7 @@ test "what can't be a double press counts at once: a key, a far button, or a tap
   hop(tab, [16, 7])
   tab.tap("Undo")
   expect traced_route(tab) == [16]
-  wait(500ms)
+  wait_after_dialog()
   tab.tap("Maps")
   tab.press("escape")
   tab.tap(spot(7))

@@ -1,5 +1,5 @@
 import test_tabs { css, open_tab, wait }
-import ./first_ford { hop, message, spots_with, tally }
+import ./helpers { hop, message, spots_with, tally }
 
 with test_tabs
 

@@ -1,5 +1,6 @@
-import test_tabs { BrowserTab, css, open_tab, wait }
-import ./first_ford { hop, quickest, spot, spots_with, tally, traced_route }
+import test_tabs { css, open_tab, wait }
+import ./first_ford { quickest }
+import ./helpers { explanation, hop, spot, spots_with, tally, traced_route }
 
 with test_tabs
 
@@ -61,8 +62,6 @@ test "G previews a gate that she isn't next to" {
   expect tab.texts(css(".gain")) == ["+21", "−21", "+21", "−8", "−5"]
   expect tab.is_focused(spot(11)) and tally(tab) == ["0", "0/2"]
 }
-
-fn explanation(tab: BrowserTab) -> List<Text> { tab.texts(css(".caption, .gain")) }
 
 test "all that pointing at the map shows can be found with the keyboard, without a hop" {
   set_time_limit(120s)

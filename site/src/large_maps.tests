@@ -1,7 +1,7 @@
 // These maps are too large to work out by hand, so the page is compared with the proved rules. The
 // page builds its map in JavaScript and the test builds one natively, so those have to agree too.
 import test_tabs { BrowserTab, css, open_tab, wait }
-import ./first_ford { hop, spot, spots_with }
+import ./helpers { hop, spot, spots_with }
 import ./maps/version { Version }
 import ./rules/scene { Scene }
 

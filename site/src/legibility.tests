@@ -1,6 +1,6 @@
 import json
 import test_tabs { BoundingBox, BrowserTab, css, open_blank_tab, wait }
-import ./first_ford { finish, hop, message, title }
+import ./helpers { finish, hop, message, title, wait_after_dialog }
 import ./maps/atlas { MapId, Survey }
 import ./rules/scene { Scene }
 
@@ -105,7 +105,7 @@ test "on a phone, Last Light is repaired from 44 minutes to 42 by two taps" {
   // A tap beside the score closes it.
   tab.finger_down(css("dialog"), 20.0, -40.0)
   tab.finger_up()
-  wait(500ms)
+  wait_after_dialog()
   tab.type("Time", "3")
   before = tab.bounding_box(css("#map"))
   tab.tap(css("#spot-3"))

@@ -1,6 +1,7 @@
 import json
 import test_tabs { BrowserTab, css, open_blank_tab, wait }
-import ./first_ford { choose, finish, quickest }
+import ./first_ford { quickest }
+import ./helpers { choose, finish }
 import ./rules/score { Logbook }
 
 with test_tabs

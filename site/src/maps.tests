@@ -1,5 +1,6 @@
 import test_tabs { css, open_blank_tab, open_tab, role, wait }
-import ./first_ford { choose, finish, hop, quickest, tally, title }
+import ./first_ford { quickest }
+import ./helpers { choose, finish, hop, tally, title }
 import ./maps/atlas { MapId, Survey }
 
 with test_tabs

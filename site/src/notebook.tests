@@ -1,8 +1,7 @@
 import json
 import test_tabs { BrowserTab, becomes_true, css, open_blank_tab, open_tab, role, wait }
-import ./first_ford {
-  choose, finish, hop, message, pencil_line, quickest, spots_with, tally, traced_route,
-}
+import ./first_ford { quickest, quickest_as_saved }
+import ./helpers { choose, finish, hop, message, pencil_line, spots_with, tally, traced_route }
 import ./outing { Outing }
 
 with test_tabs
@@ -132,10 +131,8 @@ fn open_saved(route: Str, line: Str) -> BrowserTab {
   tab
 }
 
-const finished = "[15,16,7,11,5,13,12,18,12,20,19,21,15]"
-
 test "a kept line earns no score, and outlasts Undo all the way to camp, but not Start over" {
-  tab = open_saved("[15,21,19]", finished)
+  tab = open_saved("[15,21,19]", quickest_as_saved)
   for minute in ["1", "0"] {
     tab.click("Undo")
     expect tally(tab) == [minute, "0/2"] and pencil_line(tab) == quickest
@@ -147,7 +144,8 @@ test "a kept line earns no score, and outlasts Undo all the way to camp, but not
   tab.click("Start over")
   expect pencil_line(tab) == [] and tab.stored(:local, "pencil/first-ford") is none
   tab.click("Undo")
-  expect pencil_line(tab) == quickest and tab.stored(:local, "pencil/first-ford") == finished
+  expect pencil_line(tab) == quickest
+    and tab.stored(:local, "pencil/first-ford") == quickest_as_saved
 }
 
 test "a kept line that can't be read or isn't allowed is dropped whole, and the route isn't" {
@@ -160,14 +158,14 @@ test "a kept line that can't be read or isn't allowed is dropped whole, and the 
     "[7,16,7]",
     "[15,16,11]",
     "[15,16,7,14,12,18]",
-    finished.replace("]", ",16]"),
+    quickest_as_saved.replace("]", ",16]"),
   )
   tab = open_saved("[15,16,7]", line)
   expect tally(tab) == ["2", "1/2"] and tab.count(css(".pencil")) == 0
 }
 
 test "a finished route opens with no pencil line, whatever was kept" {
-  tab = open_saved(finished, "[15,21]")
+  tab = open_saved(quickest_as_saved, "[15,21]")
   expect tally(tab)[0] == "12" and pencil_line(tab) == []
   tab.click("Undo")
   expect tally(tab)[0] == "11" and pencil_line(tab) == []
@@ -188,7 +186,7 @@ test "a tab keeps the line that another left, and clears it for both" {
 test "a page that missed a finish shows it on coming back, with no score, and a hop can't spoil it" {
   tab = open_tab("/?map=first-ford")
   tab.hide()
-  tab.store(:local, "route/first-ford", finished, is_heard: false)
+  tab.store(:local, "route/first-ford", quickest_as_saved, is_heard: false)
   tab.show()
   wait(2s)
   expect tally(tab) == ["12", "2/2"] and tab.count(role(:dialog)) == 0
@@ -249,7 +247,7 @@ type Edit = hop | undo | start_over | rejoin
 
 // The third differs from the second only in its line.
 const saved_elsewhere: List<Sketch> = [
-  Sketch { route: [15, 16, 7, 11, 5, 13, 12, 18, 12, 20, 19, 21, 15] },
+  Sketch { route: ([15] + quickest).map(to => Size(to)) },
   Sketch { route: [15, 16, 7], pencil: [15, 21, 15, 16, 7, 11, 5] },
   Sketch { route: [15, 16, 7], pencil: [15, 16, 7, 10] },
   Sketch { route: [15] },
@@ -309,8 +307,8 @@ test "whatever was saved elsewhere, and heard of or not, every change starts fro
 }
 
 test "a page that has heard only half of a save writes nothing back" {
-  tab = open_saved(finished, "[]")
-  tab.store(:local, "pencil/first-ford", finished)
+  tab = open_saved(quickest_as_saved, "[]")
+  tab.store(:local, "pencil/first-ford", quickest_as_saved)
   tab.store(:local, "route/first-ford", "[15,21]")
   expect traced_route(tab) == [21] and pencil_line(tab) == quickest
 }
@@ -319,7 +317,7 @@ test "another tab's finish neither opens the score, nor is shown in one that's o
   tab = open_tab("/")
   hop(tab, quickest)
   wait(each(100ms, 1s))
-  tab.store(:local, "route/first-ford", finished.replace("[15,", "[15,21,15,"))
+  tab.store(:local, "route/first-ford", quickest_as_saved.replace("[15,", "[15,21,15,"))
   wait(1s)
   expect tally(tab)[0] == "14" and tab.count(role(:dialog)) == 0
 }

@@ -1,5 +1,6 @@
 import test_tabs { BrowserTab, css, open_tab }
-import ./first_ford { countdowns, hop, message, pencil_line, quickest, spots_with, tally, units }
+import ./first_ford { quickest }
+import ./helpers { countdowns, explanation, hop, message, pencil_line, spots_with, tally, units }
 
 with test_tabs
 
@@ -59,7 +60,7 @@ test "the water, the markers, the forecast and hints ignore the line, and lookin
 
   for key in ["g", "s", "h"] {
     for page in [tab, plain] { page.press(key) }
-    expect tab.texts(css(".caption, .gain")) == plain.texts(css(".caption, .gain"))
+    expect explanation(tab) == explanation(plain)
   }
 
   expect message(tab) == "Hop to the green ring, and she can be home at minute 14."

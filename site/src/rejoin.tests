@@ -1,6 +1,7 @@
 import json
 import test_tabs { BrowserTab, css, open_tab, wait }
-import ./first_ford { choose, finish, hop, message, pencil_line, quickest, spots_with, tally }
+import ./first_ford { quickest, saved_hops }
+import ./helpers { choose, finish, hop, message, pencil_line, spots_with, tally }
 import ./rules/score { Logbook }
 
 with test_tabs
@@ -13,11 +14,6 @@ fn offer(tab: BrowserTab) -> Text? {
 fn hop_from(tab: BrowserTab, minute: Int, numbers: [Int]) {
   tab.type("Time", "{minute}")
   hop(tab, numbers)
-}
-
-// Where each of her hops lands.
-fn landings(tab: BrowserTab) -> List<Int> {
-  json.decode<List<Int>>(tab.stored(:local, "route/first-ford") else "[15]")[1..]
 }
 
 fn best_time(tab: BrowserTab) -> Int? {
@@ -35,13 +31,13 @@ test "a slow trip is repaired and scored, and Undo takes back the Rejoin and the
   wait(1s)
   expect tab.is_visible("Home in 12 minutes")
   tab.press("escape")
-  expect landings(tab) == quickest and tab.value("Time") == "12"
+  expect saved_hops(tab) == quickest and tab.value("Time") == "12"
   expect best_time(tab) == 12 and pencil_line(tab) == [] and offer(tab) is none
   tab.click("Undo")
-  expect landings(tab) == [16] and tally(tab) == ["1", "0/2"]
+  expect saved_hops(tab) == [16] and tally(tab) == ["1", "0/2"]
   expect offer(tab) == "Rejoin, and she’s home at minute 12."
   tab.click("Undo")
-  expect landings(tab) == [21, 15] + quickest and pencil_line(tab) == []
+  expect saved_hops(tab) == [21, 15] + quickest and pencil_line(tab) == []
 }
 
 test "J takes her as far as the water allows, where a later visit with no hops wins the tie" {
@@ -53,7 +49,7 @@ test "J takes her as far as the water allows, where a later visit with no hops w
   expect offer(tab) == "Rejoin, and the water stops her at minute 12."
   expect spots_with(tab, ".cross") == [20]
   tab.press("j")
-  expect landings(tab) == [16, 7, 10, 9, 10, 7, 11, 5, 13, 12, 18, 12]
+  expect saved_hops(tab) == [16, 7, 10, 9, 10, 7, 11, 5, 13, 12, 18, 12]
   expect tally(tab) == ["12", "2/2"] and pencil_line(tab) == quickest
   expect offer(tab) is none and spots_with(tab, ".cross") == []
 }
@@ -76,12 +72,12 @@ test "the best visit is offered at each hop, but only with the slider at the rou
     tab.type("Time", minute)
     tab.press("j")
     expect offer(tab) is none and message(tab).starts_with("Looking")
-    expect landings(tab) == [21, 15, 16, 7] and tab.value("Time") == minute
+    expect saved_hops(tab) == [21, 15, 16, 7] and tab.value("Time") == minute
   }
 
   tab.type("Time", "4")
   tab.press_in("Time", "j")
-  expect landings(tab) == [21, 15] + quickest
+  expect saved_hops(tab) == [21, 15] + quickest
 }
 
 test "on a line that doesn't get her home, the visit that fetches a marker is chosen" {
@@ -90,7 +86,7 @@ test "on a line that doesn't get her home, the visit that fetches a marker is ch
   hop_from(tab, 5, [5, 13, 12])
   expect offer(tab) == "Rejoin, and the pencil line runs out at minute 12."
   tab.click("Rejoin")
-  expect landings(tab)[8..] == [18, 12, 20, 19] and best_time(tab) is none
+  expect saved_hops(tab)[8..] == [18, 12, 20, 19] and best_time(tab) is none
 }
 
 type Interruption = nothing | reload | other_map | start_over
@@ -109,12 +105,12 @@ test "a gate that's flipped back stops her, and that offer outlasts leaving the 
     }
     :start_over => {
       tab.click("Start over")
-      expect landings(tab) == [] and pencil_line(tab) == [] and offer(tab) is none
+      expect saved_hops(tab) == [] and pencil_line(tab) == [] and offer(tab) is none
       tab.click("Undo")
     }
   }
 
-  expect landings(tab) == [16, 7, 11, 5, 11] and pencil_line(tab) == quickest
+  expect saved_hops(tab) == [16, 7, 11, 5, 11] and pencil_line(tab) == quickest
   expect offer(tab) == "Rejoin, and the water stops her at minute 6."
   expect spots_with(tab, ".cross") == [13]
 }
@@ -130,7 +126,7 @@ test "a longer line stays, and a route of as many hops replaces it" {
   hop_from(tab, 0, [21, 15])
   expect offer(tab) == "Rejoin, and the pencil line runs out at minute 6."
   tab.click("Rejoin")
-  expect landings(tab) == [21, 15, 16, 7, 11, 5]
+  expect saved_hops(tab) == [21, 15, 16, 7, 11, 5]
 }
 
 test "a hint or a refusal comes before the offer, which can still be taken" {

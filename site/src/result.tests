@@ -1,6 +1,7 @@
 import json
 import test_tabs { BrowserTab, css, open_blank_tab, open_tab, role, wait }
-import ./first_ford { center, choose, finish, hop, message, quickest, spot, tally }
+import ./first_ford { quickest }
+import ./helpers { center, choose, finish, hop, land, message, slide, spot, tally }
 
 with test_tabs
 
@@ -179,7 +180,7 @@ test "a finish that comes while a dialog is open leaves that dialog alone" {
   (button, name) = each(("Maps", "Choose a map"), ("How to play", "How to play"))
   tab = open_tab("/")
   hop(tab, quickest[..11])
-  tab.finger_down(css("#map"), center(tab, 21).0, center(tab, 21).1)
+  land(tab, 21)
   camp = tab.bounding_box(spot(15, ".target"))
   tab.press_in(button, "enter")
   box = tab.bounding_box(css("dialog"))

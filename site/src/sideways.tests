@@ -1,5 +1,5 @@
 import test_tabs { BrowserTab, css, open_blank_tab, wait }
-import ./first_ford { choose, spot, tally }
+import ./helpers { choose, spot, tally }
 
 with test_tabs
 

@@ -1,5 +1,5 @@
 import test_tabs { open_tab }
-import ./first_ford { hop, tally }
+import ./helpers { hop, tally }
 import ./rules/ford { camp, ford, gate, island, low_stone, walk }
 
 test "each hop has the cue for what happened on it" {

@@ -1,5 +1,6 @@
 import test_tabs { css, open_tab, role, wait }
-import ./first_ford { finish, hop, message, quickest, spot, spots_with, tally, units }
+import ./first_ford { quickest }
+import ./helpers { finish, hop, message, spot, spots_with, tally, units }
 
 with test_tabs
 

@@ -1,5 +1,8 @@
 import test_tabs { BrowserTab, css, open_blank_tab, open_tab, wait }
-import ./first_ford { center, choose, hop, message, spot, spots_with, tally }
+import ./first_ford { saved_hops }
+import ./helpers {
+  center, choose, explanation, hop, land, message, preview, slide, spot, tally, wait_after_dialog,
+}
 
 with test_tabs
 
@@ -12,27 +15,12 @@ fn open_phone() -> BrowserTab {
   tab
 }
 
-fn land(tab: BrowserTab, number: Int) {
-  tab.finger_down(css("#map"), center(tab, number).0, center(tab, number).1)
-}
-
-fn slide(tab: BrowserTab, number: Int) {
-  tab.finger_move(css("#map"), center(tab, number).0, center(tab, number).1)
-}
-
 fn hold(tab: BrowserTab, number: Int) {
   land(tab, number)
   wait(1s)
 }
 
-// Each stone that shows what a flip would do, and what that is.
-fn preview(tab: BrowserTab) -> Text {
-  spots_with(tab, ".gain").map(number => "{number}:{tab.texts(spot(number, ".gain"))[0]}").join(" ")
-}
-
 fn caption(tab: BrowserTab) -> Text { tab.texts(css(".caption")).join("") }
-fn explanation(tab: BrowserTab) -> List<Text> { tab.texts(css(".caption, .gain")) }
-fn route(tab: BrowserTab) -> Text { tab.stored(:local, "route/first-ford") else "[15]" }
 
 const preview_at_2 = "13:+19 14:−19 18:+19 20:−8 21:−5"
 
@@ -63,11 +51,11 @@ test "a held finger shows what a mouse does, on any spot at any minute, and chan
     expect explanation(phone) == explanation(desk)
     phone.finger_up()
     expect explanation(phone) == explanation(desk) and message(phone) == message(desk)
-    expect route(phone) == "[15,16,7]" and phone.value("Time") == minute
+    expect saved_hops(phone) == [16, 7] and phone.value("Time") == minute
   }
 
   phone.tap("Undo")
-  expect route(phone) == "[15,16]"
+  expect saved_hops(phone) == [16]
 }
 
 test "a finger that's looking slides on to look at a stone, and lifts without a hop" {
@@ -76,10 +64,10 @@ test "a finger that's looking slides on to look at a stone, and lifts without a 
   hold(tab, 11)
   slide(tab, 10)
   tab.finger_up()
-  expect preview(tab) == "" and route(tab) == "[15,16,7]"
+  expect preview(tab) == "" and saved_hops(tab) == [16, 7]
   expect caption(tab) == "Stone, dry for 7 more minutes. The water is at 2, and covers it at 4."
   tab.tap("Undo")
-  expect route(tab) == "[15,16]" and tally(tab)[0] == "1"
+  expect saved_hops(tab) == [16] and tally(tab)[0] == "1"
 }
 
 test "a look is at the slider's minute, and keeps the rest of the route" {
@@ -101,22 +89,22 @@ test "a touch that begins on the surveyor is a drag, however long it rests" {
   slide(tab, 16)
   wait(2s)
   slide(tab, 7)
-  expect route(tab) == "[15,16,7]" and tally(tab)[0] == "2"
+  expect saved_hops(tab) == [16, 7] and tally(tab)[0] == "2"
 }
 
 test "a finger that slides off a spot at once traces from that spot, even after a pause" {
   tab = open_phone()
   land(tab, 16)
-  expect route(tab) == "[15]"
+  expect saved_hops(tab) == []
   if each(false, true) {
     tab.finger_move(css("#map"), center(tab, 16).0 - 45.0, center(tab, 16).1 - 20.0)
-    expect route(tab) == "[15,16]"
+    expect saved_hops(tab) == [16]
     wait(1s)
   }
 
   slide(tab, 7)
   tab.finger_up()
-  expect route(tab) == "[15,16,7]" and tally(tab)[0] == "2"
+  expect saved_hops(tab) == [16, 7] and tally(tab)[0] == "2"
 }
 
 test "a touch that's interrupted does nothing, then or later" {
@@ -125,7 +113,7 @@ test "a touch that's interrupted does nothing, then or later" {
   wait(200ms)
   tab.cancel_touch()
   wait(1s)
-  expect route(tab) == "[15]" and tally(tab)[0] == "0" and caption(tab) == ""
+  expect saved_hops(tab) == [] and tally(tab)[0] == "0" and caption(tab) == ""
 }
 
 test "half a second parts a tap from a look, wherever on a spot the finger lands and wobbles" {
@@ -141,13 +129,14 @@ test "half a second parts a tap from a look, wherever on a spot the finger lands
   // The gate's deck reaches beyond the circle that every spot has.
   (x, y) = center(tab, 11)
   (from, to) = each((0.0, 30.0), (38.0, 43.0))
-  (time, expected) = each((450ms, ("[15,16,7,11]", "")), (550ms, ("[15,16,7]", preview_at_2)))
+  (time, expected) =
+    each<(Duration, (List<Int>, Str))>((450ms, ([16, 7, 11], "")), (550ms, ([16, 7], preview_at_2)))
   tab.finger_down(css("#map"), x + from, y)
   tab.finger_move(css("#map"), x + to, y)
   wait(time)
-  expect route(tab) == "[15,16,7]"
+  expect saved_hops(tab) == [16, 7]
   tab.finger_up()
-  expect route(tab) == expected.0 and preview(tab) == expected.1
+  expect saved_hops(tab) == expected.0 and preview(tab) == expected.1
 }
 
 test "a finger that's held on the tent is looking, even while she's in camp" {
@@ -160,7 +149,7 @@ test "a finger that's held on the tent is looking, even while she's in camp" {
   wait(1s)
   slide(tab, 16)
   tab.finger_up()
-  expect route(tab) == "[15]" and tab.value("Time") == "5" and caption(tab).starts_with("Stone")
+  expect saved_hops(tab) == [] and tab.value("Time") == "5" and caption(tab).starts_with("Stone")
 }
 
 type Ending = touch_on_land | touch_on_spot | hop | undo | other_map
@@ -189,24 +178,25 @@ test "a second finger changes nothing for one that's about to tap, or is looking
   set_time_limit(120s)
   tab = open_phone()
   hop(tab, [16, 7])
-  (time, shown, ending) = each((100ms, "", "[15,16,7,11]"), (1s, preview_at_2, "[15,16,7]"))
+  (time, shown, ending) =
+    each<(Duration, Str, List<Int>)>((100ms, "", [16, 7, 11]), (1s, preview_at_2, [16, 7]))
   land(tab, 11)
   wait(time)
   for (x, y) in [center(tab, 10), center(tab, 7), (10.0, 150.0)] {
     tab.finger_down(css("#map"), x, y, finger: 2)
-    tab.finger_move(css("#map"), center(tab, 16).0, center(tab, 16).1, finger: 2)
+    slide(tab, 16, finger: 2)
     tab.finger_up(finger: 2)
-    expect preview(tab) == shown and route(tab) == "[15,16,7]"
+    expect preview(tab) == shown and saved_hops(tab) == [16, 7]
   }
 
   tab.finger_up()
-  expect preview(tab) == shown and route(tab) == ending
+  expect preview(tab) == shown and saved_hops(tab) == ending
 }
 
 test "a touch that outlasts its map neither hops nor looks on the next" {
   tab = open_phone()
   choose(tab, "Plover Flats")
-  wait(500ms)
+  wait_after_dialog()
   land(tab, 16)
   tab.back()
   wait(each(100ms, 1s))
@@ -222,7 +212,7 @@ test "the mouse and the keys take over from a finger's look, and a mouse still h
   expect explanation(tab) == ["Stone, under water. The water is at 5, and covers it at 1."]
   tab.hover(spot(16))
   tab.pointer_down()
-  expect route(tab) == "[15,16]"
+  expect saved_hops(tab) == [16]
 }
 
 test "a drag leaves no preview behind, whether it began on her, the tent or a stone" {

@@ -1,7 +1,9 @@
 import math { pi }
 import test_tabs { BrowserTab, css, open_tab, wait }
-import ./first_ford {
-  center, choose, countdowns, hop, message, quickest, spot, spots_with, tally, units,
+import ./first_ford { quickest }
+import ./helpers {
+  center, choose, countdowns, explanation, hop, land, message, slide, spot, spots_with, tally,
+  units, wait_after_dialog,
 }
 
 with test_tabs
@@ -158,8 +160,8 @@ test "a drag along the route only moves the slider, until it turns off" {
 test "a finger traces a route, and an interrupted touch keeps what it traced" {
   tab = open_tab("/")
   tab.resize(390, 800)
-  tab.finger_down(css("#map"), center(tab, 15).0, center(tab, 15).1)
-  tab.finger_move(css("#map"), center(tab, 7).0, center(tab, 7).1)
+  land(tab, 15)
+  slide(tab, 7)
   tab.cancel_touch()
   expect tally(tab) == ["2", "1/2"]
   tab.tap(spot(11, ".wheel"))
@@ -188,10 +190,10 @@ test "a stone that shows 1 can still be hopped to, and one that shows 0 can't" {
 test "neither a right click nor a stray second finger moves her" {
   tab = open_tab("/")
   tab.right_click(spot(21))
-  tab.finger_down(css("#map"), center(tab, 15).0, center(tab, 15).1)
+  land(tab, 15)
   (x, y) = center(tab, 16)
   tab.finger_down(css("#map"), x - 70.0, y + 50.0, finger: 2)
-  tab.finger_move(css("#map"), x, y, finger: 2)
+  slide(tab, 16, finger: 2)
   expect tally(tab) == ["0", "0/2"]
 }
 
@@ -226,16 +228,16 @@ test "a drag can start from every part of her, whatever she stands on and either
 
 test "a second finger that lands on a stone doesn't take her there" {
   tab = open_tab("/")
-  tab.finger_down(css("#map"), center(tab, 15).0, center(tab, 15).1)
-  tab.finger_down(css("#map"), center(tab, 21).0, center(tab, 21).1, finger: 2)
+  land(tab, 15)
+  land(tab, 21, finger: 2)
   expect tally(tab) == ["0", "0/2"]
 }
 
 test "wherever a second finger comes and goes, the route is what the first one traces" {
   set_time_limit(120s)
   tab = open_tab("/")
-  tab.finger_down(css("#map"), center(tab, 15).0, center(tab, 15).1)
-  tab.finger_move(css("#map"), center(tab, 16).0, center(tab, 16).1)
+  land(tab, 15)
+  slide(tab, 16)
   for number in 0..tab.count(css(".spot")) {
     (x, y) = center(tab, number)
     tab.finger_down(css("#map"), x + 10.0, y, finger: 2)
@@ -243,15 +245,15 @@ test "wherever a second finger comes and goes, the route is what the first one t
     expect tally(tab) == ["1", "0/2"] and message(tab) == "2 markers still to fetch."
   }
 
-  tab.finger_move(css("#map"), center(tab, 7).0, center(tab, 7).1)
+  slide(tab, 7)
   expect tally(tab) == ["2", "1/2"]
 }
 
 test "a touch that outlasts its map doesn't shut out the next finger" {
   tab = open_tab("/")
   choose(tab, "Milkwater")
-  wait(500ms)
-  tab.finger_down(css("#map"), center(tab, 30).0, center(tab, 30).1)
+  wait_after_dialog()
+  land(tab, 30)
   tab.back()
   tab.finger_move(css("footer"), 5.0, 5.0)
   tab.finger_up()
@@ -264,12 +266,12 @@ test "a touch that the score interrupts doesn't shut out the next finger" {
   set_time_limit(120s)
   tab = open_tab("/")
   hop(tab, quickest[..quickest.size - 1])
-  tab.finger_down(css("#map"), center(tab, 21).0, center(tab, 21).1)
-  tab.finger_move(css("#map"), center(tab, 15).0, center(tab, 15).1)
+  land(tab, 21)
+  slide(tab, 15)
   wait(1s)
   tab.finger_up()
   tab.tap("Try again")
-  wait(500ms)
+  wait_after_dialog()
   tab.tap(spot(16))
   expect tally(tab) == ["1", "0/2"]
 }
@@ -294,8 +296,8 @@ test "during a drag, the caption and the preview are those of the spot that's po
   point_at(tab, path[..1])
   tab.pointer_down()
   point_at(tab, path[1..])
-  while_dragging = tab.texts(css(".caption, .gain"))
+  while_dragging = explanation(tab)
   tab.pointer_up()
   point_at(tab, [0, path[path.size - 1]])
-  expect while_dragging == tab.texts(css(".caption, .gain"))
+  expect while_dragging == explanation(tab)
 }

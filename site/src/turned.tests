@@ -1,8 +1,7 @@
 // First Ford's diagram is in first_ford.tests. Turned, its gate starts by drowning stone 14.
 import test_tabs { BrowserTab, css, open_tab, role }
-import ./first_ford {
-  choose, countdowns, finish, hop, message, pencil_line, quickest, spots_with, tally, title,
-}
+import ./first_ford { quickest }
+import ./helpers { choose, countdowns, finish, hop, message, pencil_line, spots_with, tally, title }
 
 with test_tabs
 

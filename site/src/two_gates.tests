@@ -11,8 +11,10 @@
 //     3       8, upper     9                      20
 //                  11(1)       17(1)       22(1)
 //             7, camp                  16
-import test_tabs { BrowserTab, css, open_tab }
-import ./first_ford { countdowns, hop, message, spot, spots_with, units }
+import test_tabs { BrowserTab, open_tab }
+import ./helpers {
+  countdowns, hop, message, points_left, preview, spot, spots_with, units, water_widths,
+}
 
 with test_tabs
 
@@ -30,52 +32,43 @@ fn open_at(minute: Size, slides_back: Bool) -> BrowserTab {
   tab
 }
 
-// Points at a gate, and returns each stone that gets a tag, and what the tag says.
-fn preview(tab: BrowserTab, gate: Int) -> Text {
+fn preview_of(tab: BrowserTab, gate: Int) -> Text {
   tab.hover(spot(gate))
-  spots_with(tab, ".gain").map(number => "{number}:{tab.texts(spot(number, ".gain"))[0]}").join(" ")
+  preview(tab)
 }
 
 fn gates_pointing_left(tab: BrowserTab) -> List<Int> {
-  [upper, lower].filter(
-    gate => (tab.attribute(spot(gate, ".wheel"), "style") else panic("it isn't turned")).contains(
-      "-"
-    )
-  )
+  [upper, lower].filter(gate => points_left(tab, gate, ".wheel"))
 }
 
-// How wide the gates' branches are drawn: the upper's left and right, and then the lower's.
-fn branch_widths(tab: BrowserTab) -> Text {
-  [5, 6, 7, 8]
-    .filter_map(nth => tab.attribute(css(".water path:nth-child({nth})"), "stroke-width"))
-    .join(" ")
-}
+// The gates' stretches of water: the upper's left and right, and then the lower's.
+const branches: List<Int> = [5, 6, 7, 8]
 
 test "with neither gate flipped, the upper one's preview reaches past the lower" {
   tab = open_at(0, each(false, true))
-  expect units(tab) == "6 3 3 3 3 3 3 3 3" and branch_widths(tab) == "0.0 17.9 0.0 17.9"
+  expect units(tab) == "6 3 3 3 3 3 3 3 3" and water_widths(tab, branches) == "0.0 17.9 0.0 17.9"
   expect spots_with(tab, ".sunk") == [11, 17, 21, 22] and countdowns(tab) == "2:6 4:15 6:8 15:22"
   expect gates_pointing_left(tab) == []
-  expect preview(tab, upper) == "10:−25 11:+27 15:−14 17:+27"
+  expect preview_of(tab, upper) == "10:−25 11:+27 15:−14 17:+27"
     and spots_with(tab, ".loss") == [10, 15]
-  expect preview(tab, lower) == "15:+4"
+  expect preview_of(tab, lower) == "15:+4"
 }
 
 test "once the upper gate feeds it the whole stream, the lower one can drain two more stones" {
   tab = open_at(3, each(false, true))
-  expect units(tab) == "9 5 4 5 4 9 5 4" and branch_widths(tab) == "20.0 0.0 0.0 28.0"
+  expect units(tab) == "9 5 4 5 4 9 5 4" and water_widths(tab, branches) == "20.0 0.0 0.0 28.0"
   expect spots_with(tab, ".sunk") == [10, 21, 22] and countdowns(tab) == "2:3 4:12 6:5 15:5"
   expect gates_pointing_left(tab) == [upper]
-  expect preview(tab, upper) == "10:+24 11:−24 15:+14 17:−24"
-  expect preview(tab, lower) == "14:−13 15:+18 19:−11 21:+24 22:+24"
+  expect preview_of(tab, upper) == "10:+24 11:−24 15:+14 17:−24"
+  expect preview_of(tab, lower) == "14:−13 15:+18 19:−11 21:+24 22:+24"
 }
 
 test "with both gates flipped, the whole stream runs down the left bank" {
   tab = open_at(5, each(false, true))
-  expect units(tab) == "11 6 5 6 5 11 11" and branch_widths(tab) == "21.9 0.0 30.5 0.0"
+  expect units(tab) == "11 6 5 6 5 11 11" and water_widths(tab, branches) == "21.9 0.0 30.5 0.0"
   expect spots_with(tab, ".sunk") == [10] and countdowns(tab) == "2:1 4:10 6:3 14:8 19:10"
   expect gates_pointing_left(tab) == [upper, lower]
-  expect preview(tab, upper) == "10:+22 11:−22 14:+13 17:−22 19:+11 21:−22 22:−22"
+  expect preview_of(tab, upper) == "10:+22 11:−22 14:+13 17:−22 19:+11 21:−22 22:−22"
 }
 
 test "flipping the upper gate back leaves the lower one flipped, with half the stream" {
@@ -83,7 +76,7 @@ test "flipping the upper gate back leaves the lower one flipped, with half the s
   expect message(tab) == "The gate swings over. 3 stones gain time, and 2 lose it."
   hop(tab, route[5..])
   expect message(tab) == "The gate swings over. 3 stones gain time, and 4 lose it."
-  expect units(tab) == "15 8 7 8 7 8 7 8 4 3" and branch_widths(tab) == "0.0 25.2 26.6 0.0"
+  expect units(tab) == "15 8 7 8 7 8 7 8 4 3" and water_widths(tab, branches) == "0.0 25.2 26.6 0.0"
   expect spots_with(tab, ".sunk") == [2, 6, 11, 17, 21, 22] and countdowns(tab) == "4:6"
   expect gates_pointing_left(tab) == [lower]
 }
@@ -93,5 +86,5 @@ test "a forecast runs the water through both gates as she left them" {
   tab.type("Time", "14")
   expect units(tab) == "20 10 10 10 10 20 20"
   expect spots_with(tab, ".sunk") == [2, 6, 10, 14] and countdowns(tab) == "4:1 19:1"
-  expect preview(tab, upper) == "10:+13 11:−13 14:+13 17:−13 19:+11 21:−13 22:−13"
+  expect preview_of(tab, upper) == "10:+13 11:−13 14:+13 17:−13 19:+11 21:−13 22:−13"
 }
