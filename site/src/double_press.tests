@@ -1,20 +1,11 @@
-import test_tabs { BrowserTab, css, open_blank_tab, open_tab, wait }
+import test_tabs { BrowserTab, css, open_tab, wait }
 import ./first_ford { quickest, quickest_as_saved }
 import ./helpers {
-  explanation, finish, hop, land, message, pencil_line, slide, spot, tally, traced_route,
-  wait_after_dialog,
+  explanation, finish, hop, land, message, open_game, pencil_line, phone, slide, spot, tally,
+  traced_route, wait_after_dialog,
 }
 
 with test_tabs
-
-fn open_phone() -> BrowserTab {
-  tab = open_blank_tab()
-  tab.add_touch_screen()
-  tab.resize(360, 640)
-  tab.set_frame_rate(4)
-  tab.visit("/?map=first-ford")
-  tab
-}
 
 fn middle(tab: BrowserTab, target: Str) -> (F64, F64) {
   box = tab.bounding_box(target)
@@ -31,7 +22,7 @@ fn double_tap(tab: BrowserTab, target: Str) {
 
 test "a double tap on Watch the trip plays it to the end, and leaves the route alone" {
   set_time_limit(120s)
-  tab = open_phone()
+  tab = open_game("/?map=first-ford", device: phone)
   finish(tab, quickest)
   double_tap(tab, "Watch the trip")
   wait(6s)
@@ -40,7 +31,7 @@ test "a double tap on Watch the trip plays it to the end, and leaves the route a
 
 test "a double tap on Try again leaves her in camp, and a later tap hops" {
   set_time_limit(120s)
-  tab = open_phone()
+  tab = open_game("/?map=first-ford", device: phone)
   finish(tab, quickest)
   double_tap(tab, "Try again")
   expect traced_route(tab) == [] and message(tab).starts_with("Fetch the 2 pink markers")
@@ -119,7 +110,7 @@ test "whichever press closes a dialog, the whole map ignores presses for half a 
     ("Maps", css(".cards a", showing: "Plover Flats")),
     ("How to play", "Close"),
   )
-  tab = open_phone()
+  tab = open_game("/?map=first-ford", device: phone)
   tab.store(:local, "route/first-ford", quickest_as_saved)
   tab.tap(opener)
   tab.tap(closer)
@@ -135,7 +126,7 @@ test "whichever press closes a dialog, the whole map ignores presses for half a 
 
 test "a second tap that stays down neither looks nor drags, even after the half second" {
   set_time_limit(120s)
-  tab = open_phone()
+  tab = open_game("/?map=first-ford", device: phone)
   tab.tap("Maps")
   tab.tap("Close")
   wait(150ms)
@@ -173,7 +164,7 @@ test "a key that's pressed twice or held in a dialog doesn't hop to the spot tha
 
 test "what can't be a double press counts at once: a key, a far button, or a tap after Escape" {
   set_time_limit(120s)
-  tab = open_phone()
+  tab = open_game("/?map=first-ford", device: phone)
   for label in ["Maps", "Close"] { tab.tap(label) }
   hop(tab, [16, 7])
   tab.tap("Undo")

@@ -1,5 +1,35 @@
-// What the page tests share, on any map: first the player's steps, and then what the page shows.
-import test_tabs { BrowserTab, css, wait }
+// What the page tests share, on any map: opening it, the player's steps, and what it shows.
+import test_tabs { BrowserTab, css, open_blank_tab, wait }
+
+// `is_still` turns off the page's animations, so that nothing is measured on its way.
+pub data Device { window: (Int, Int)? = none, is_touch: Bool = false, is_still: Bool = false }
+
+pub const phone = Device { window: (360, 640), is_touch: true }
+
+// Like `open_tab`, but on any device, and with these texts already saved. The route and the pencil
+// line are those of the address's map, or First Ford's if it names none.
+pub fn open_game(
+  address: Str,
+  device: Device = Device {},
+  route: Str? = none,
+  pencil: Str? = none,
+  logbook: Str? = none,
+  browser: Str = "tab",
+) -> BrowserTab {
+  tab = open_blank_tab(browser: browser)
+  if device.is_touch { tab.add_touch_screen() }
+  if device.window is some((width, height)) { tab.resize(width, height) }
+  if device.is_still { tab.set_reduced_motion(true) }
+
+  // Every frame has to run, so waits are quicker with few.
+  tab.set_frame_rate(4)
+  slug = address.strip_prefix("/?map=") else "first-ford"
+  if route is not none { tab.store(:local, "route/{slug}", route) }
+  if pencil is not none { tab.store(:local, "pencil/{slug}", pencil) }
+  if logbook is not none { tab.store(:local, "logbook", logbook) }
+  tab.visit(address)
+  tab
+}
 
 pub fn spot(number: Int, part: Str = "") -> Text { css("#spot-{number} {part}") }
 

@@ -1,6 +1,6 @@
 import json
-import test_tabs { BoundingBox, BrowserTab, css, open_blank_tab, wait }
-import ./helpers { finish, hop, message, title, wait_after_dialog }
+import test_tabs { BoundingBox, BrowserTab, css, wait }
+import ./helpers { Device, finish, hop, message, open_game, title, wait_after_dialog }
 import ./maps/atlas { MapId, Survey }
 import ./rules/scene { Scene }
 
@@ -9,13 +9,8 @@ with test_tabs
 fn quickest_on(survey: Survey) -> List<Size> { MapId.survey(survey).build().best.route }
 
 fn open_traced(survey: Survey, route: List<Size>, window: (Int, Int) = (360, 640)) -> BrowserTab {
-  slug = MapId.survey(survey).slug()
-  tab = open_blank_tab()
-  tab.resize(window.0, window.1)
-  tab.set_reduced_motion(true)
-  tab.store(:local, "route/{slug}", json.encode(route))
-  tab.visit("/?map={slug}")
-  tab
+  address = "/?map={MapId.survey(survey).slug()}"
+  open_game(address, device: Device { window, is_still: true }, route: json.encode(route))
 }
 
 fn overlaps(tab: BrowserTab, these: Str, those: Str) -> List<BoundingBox> {
@@ -145,16 +140,12 @@ test "in any window, a repair's messages fit beside the buttons, and don't move 
   expect tab.is_visible("Rejoin")
 }
 
-fn earn_three_stars(tab: BrowserTab, slug: Str) {
-  tab.store(:local, "logbook", `{"best":{"` + slug + `":{"minutes":22,"par":22}}}`)
-}
+fn three_stars_on(slug: Str) -> Text { `{"best":{"` + slug + `":{"minutes":22,"par":22}}}` }
 
 test "in any window, the longest titles and their stars can be read in full" {
   set_time_limit(120s)
   slug = each("2027-01-08-turned", "4294967295-turned")
-  tab = open_blank_tab()
-  earn_three_stars(tab, slug)
-  tab.visit("/?map={slug}")
+  tab = open_game("/?map={slug}", logbook: three_stars_on(slug))
   expect title(tab).ends_with(", turned") and tab.count(css("#map-title .earned")) == 3
 
   // The last is the narrowest window whose header has just one row.
@@ -166,21 +157,20 @@ test "in any window, the longest titles and their stars can be read in full" {
 }
 
 test "on a phone, a long title's first stars don't move the map" {
-  tab = open_blank_tab()
-  tab.resize(360, 640)
-  tab.visit("/?map=2027-01-08-turned")
+  tab = open_game("/?map=2027-01-08-turned", device: Device { window: (360, 640) })
   before = tab.bounding_box(css("#map"))
-  earn_three_stars(tab, "2027-01-08-turned")
+  tab.store(:local, "logbook", three_stars_on("2027-01-08-turned"))
   expect tab.count(css("#map-title .earned")) == 3 and tab.bounding_box(css("#map")) == before
 }
 
 test "on a phone, the card that turns the gates fits, whatever it says" {
   set_time_limit(120s)
   (slug, other) = each(("7", "7-turned"), ("7-turned", "7"), ("4", "4-turned"))
-  tab = open_blank_tab()
-  tab.resize(360, 640)
-  earn_three_stars(tab, other)
-  tab.visit("/?map={slug}")
+  tab = open_game(
+    "/?map={slug}",
+    device: Device { window: (360, 640) },
+    logbook: three_stars_on(other),
+  )
   tab.click("Maps")
   tab.scroll_by(css("dialog"), 0.0, 1000.0)
   card = tab.bounding_box(css(".cards > *", showing: "Turn the gates"))

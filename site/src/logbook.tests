@@ -1,17 +1,10 @@
 import json
-import test_tabs { BrowserTab, css, open_blank_tab, wait }
+import test_tabs { BrowserTab, css, wait }
 import ./first_ford { quickest }
-import ./helpers { choose, finish }
+import ./helpers { choose, finish, open_game }
 import ./rules/score { Logbook }
 
 with test_tabs
-
-fn open_with(logbook: Str) -> BrowserTab {
-  tab = open_blank_tab()
-  tab.store(:local, "logbook", logbook)
-  tab.visit("/?map=first-ford")
-  tab
-}
 
 fn warnings(tab: BrowserTab) -> Int {
   tab.screen().split_text("Some saved best times couldn’t be read.").list().size - 1
@@ -31,7 +24,10 @@ fn records(tab: BrowserTab) -> List<(Int, Text)> {
 
 test "an entry that can't be read costs no other map its best time" {
   plover_flats = `"plover-flats":{"minutes":18,"par":18}`
-  tab = open_with(`{"best":{` + plover_flats + `,"milkwater":{"minutes":"x","par":22}}}`)
+  tab = open_game(
+    "/?map=first-ford",
+    logbook: `{"best":{` + plover_flats + `,"milkwater":{"minutes":"x","par":22}}}`,
+  )
   expect records(tab) == [(0, ""), (3, "18 min"), (0, ""), (0, "")]
   expect warnings(tab) == 1
   finish(tab, quickest)
@@ -42,7 +38,7 @@ test "an entry that can't be read costs no other map its best time" {
 }
 
 test "a time that's under its par isn't believed, so a real one replaces it" {
-  tab = open_with(`{"best":{"first-ford":{"minutes":3,"par":12}}}`)
+  tab = open_game("/?map=first-ford", logbook: `{"best":{"first-ford":{"minutes":3,"par":12}}}`)
   expect tab.count(css("#map-title .earned")) == 0
   expect warnings(tab) == 1
   finish(tab, [21, 15] + quickest)
@@ -101,7 +97,10 @@ test "whatever the entries, the bad are noticed, and just the good are saved aga
 
 test "a good time outlasts every kind of unreadable entry, even for its own map" {
   junk = List.filled_by(unreadable.size, which => (Name.milkwater, Written.junk(u8(which))))
-  tab = open_with(logbook_of(junk + [(Name.milkwater, Written.score(1, 1))] + junk))
+  tab = open_game(
+    "/?map=first-ford",
+    logbook: logbook_of(junk + [(Name.milkwater, Written.score(1, 1))] + junk),
+  )
   expect warnings(tab) == 1
   finish(tab, quickest)
   expect tab.stored(:local, "logbook")
@@ -118,11 +117,11 @@ test "the page warns of a logbook that can't be read at all, and not of an empty
     (`{}`, 0),
     (`{"best":null}`, 0),
   )
-  expect warnings(open_with(logbook)) == expected
+  expect warnings(open_game("/?map=first-ford", logbook: logbook)) == expected
 }
 
 test "the warning comes once for each load, even if the damage is done while the page is open" {
-  tab = open_with(`{"best":{}}`)
+  tab = open_game("/?map=first-ford", logbook: `{"best":{}}`)
   tab.store(:local, "logbook", `{"best":{"milkwater":7}}`)
   expect warnings(tab) == 1
   wait(10s)
@@ -136,7 +135,7 @@ test "the warning comes once for each load, even if the damage is done while the
 test "the bad entries stay until a finish, which drops them even if it's no best time" {
   first_ford = `"first-ford":{"minutes":3,"par":3}`
   damaged = `{"best":{"milkwater":{"minutes":5,"par":0},` + first_ford + `}}`
-  tab = open_with(damaged)
+  tab = open_game("/?map=first-ford", logbook: damaged)
   expect warnings(tab) == 1 and tab.stored(:local, "logbook") == damaged
   finish(tab, quickest)
   expect tab.stored(:local, "logbook") == `{"best":{` + first_ford + `}}`
@@ -145,7 +144,7 @@ test "the bad entries stay until a finish, which drops them even if it's no best
 test "dropping the bad entries keeps a time that another tab has just saved" {
   first_ford = `"first-ford":{"minutes":12,"par":12}`
   both = first_ford + `,"plover-flats":{"minutes":18,"par":18}`
-  tab = open_with(`{"best":{"milkwater":7,` + first_ford + `}}`)
+  tab = open_game("/?map=first-ford", logbook: `{"best":{"milkwater":7,` + first_ford + `}}`)
   tab.store(
     :local,
     "logbook",

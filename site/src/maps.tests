@@ -1,6 +1,6 @@
 import test_tabs { css, open_blank_tab, open_tab, role, wait }
 import ./first_ford { quickest }
-import ./helpers { choose, finish, hop, tally, title }
+import ./helpers { choose, finish, hop, open_game, tally, title }
 import ./maps/atlas { MapId, Survey }
 
 with test_tabs
@@ -42,9 +42,7 @@ test "the bare address opens the first survey with no best time, or else First F
   times = Survey.all
     .filter(survey => survey != unfinished)
     .map(survey => `"` + MapId.survey(survey).slug() + `":{"minutes":50,"par":42}`)
-  tab = open_blank_tab()
-  tab.store(:local, "logbook", `{"best":{` + times.join(",") + `}}`)
-  tab.visit("/")
+  tab = open_game("/", logbook: `{"best":{` + times.join(",") + `}}`)
   expect title(tab) == opened
 }
 
@@ -95,9 +93,7 @@ test "a link to no map says so, and opens the season" {
 }
 
 test "a logbook that can't be read doesn't stop the game" {
-  tab = open_blank_tab()
-  tab.store(:local, "logbook", "[oops")
-  tab.visit("/")
+  tab = open_game("/", logbook: "[oops")
   finish(tab, quickest)
   expect tab.count(css("#map-title .earned")) == 3
   expect tab.stored(:local, "logbook.unread") == "[oops"
@@ -108,10 +104,8 @@ test "the page builds the largest survey just as the atlas's tests do" {
 }
 
 test "a best time is saved for its own map alone, and only for a finish" {
-  tab = open_blank_tab()
   earlier = `"2027-01-08":{"minutes":30,"par":28}`
-  tab.store(:local, "logbook", `{"best":{` + earlier + `}}`)
-  tab.visit("/?map=milkwater")
+  tab = open_game("/?map=milkwater", logbook: `{"best":{` + earlier + `}}`)
   choose(tab, "First Ford")
   finish(tab, [21, 15])
   expect tab.stored(:local, "logbook") == `{"best":{` + earlier + `}}`
@@ -127,10 +121,8 @@ test "a best time is saved for its own map alone, and only for a finish" {
 }
 
 test "an absurd score in the logbook doesn't take the header away" {
-  tab = open_blank_tab()
   absurd = `{"minutes":-9223372036854775807,"par":-9223372036854775808}`
-  tab.store(:local, "logbook", `{"best":{"first-ford":` + absurd + `}}`)
-  tab.visit("/?map=first-ford")
+  tab = open_game("/?map=first-ford", logbook: `{"best":{"first-ford":` + absurd + `}}`)
   choose(tab, "Milkwater")
   expect title(tab) == "4. Milkwater"
 }

@@ -1,7 +1,9 @@
 import json
-import test_tabs { BrowserTab, becomes_true, css, open_blank_tab, open_tab, role, wait }
+import test_tabs { becomes_true, css, open_tab, role, wait }
 import ./first_ford { quickest, quickest_as_saved }
-import ./helpers { choose, finish, hop, message, pencil_line, spots_with, tally, traced_route }
+import ./helpers {
+  choose, finish, hop, message, open_game, pencil_line, spots_with, tally, traced_route,
+}
 import ./outing { Outing }
 
 with test_tabs
@@ -89,9 +91,7 @@ test "a kept route that has been edited is followed only as far as the rules all
     ("[15,16,999,7]", "1"),
     ("[15,16,7,14,12,18,12]", "4"),
   )
-  tab = open_blank_tab()
-  tab.store(:local, "route/first-ford", text)
-  tab.visit("/")
+  tab = open_game("/", route: text)
   expect tally(tab)[0] == minute
 }
 
@@ -123,16 +123,8 @@ test "the warning comes again only once a save has worked, which saves the hops 
   expect traced_route(tab) == [16, 7, 11, 5] and tally(tab)[0] == "4"
 }
 
-fn open_saved(route: Str, line: Str) -> BrowserTab {
-  tab = open_blank_tab()
-  tab.store(:local, "route/first-ford", route)
-  tab.store(:local, "pencil/first-ford", line)
-  tab.visit("/")
-  tab
-}
-
 test "a kept line earns no score, and outlasts Undo all the way to camp, but not Start over" {
-  tab = open_saved("[15,21,19]", quickest_as_saved)
+  tab = open_game("/", route: "[15,21,19]", pencil: quickest_as_saved)
   for minute in ["1", "0"] {
     tab.click("Undo")
     expect tally(tab) == [minute, "0/2"] and pencil_line(tab) == quickest
@@ -160,12 +152,12 @@ test "a kept line that can't be read or isn't allowed is dropped whole, and the 
     "[15,16,7,14,12,18]",
     quickest_as_saved.replace("]", ",16]"),
   )
-  tab = open_saved("[15,16,7]", line)
+  tab = open_game("/", route: "[15,16,7]", pencil: line)
   expect tally(tab) == ["2", "1/2"] and tab.count(css(".pencil")) == 0
 }
 
 test "a finished route opens with no pencil line, whatever was kept" {
-  tab = open_saved(quickest_as_saved, "[15,21]")
+  tab = open_game("/", route: quickest_as_saved, pencil: "[15,21]")
   expect tally(tab)[0] == "12" and pencil_line(tab) == []
   tab.click("Undo")
   expect tally(tab)[0] == "11" and pencil_line(tab) == []
@@ -261,7 +253,7 @@ fn drawing(outing: Outing) -> (List<Int>, List<Int>) {
 test "whatever was saved elsewhere, and heard of or not, every change starts from it" {
   set_time_limit(180s)
   (news, change) = (News.all[each(0..News.all.size)], Edit.all[each(0..Edit.all.size)])
-  tab = open_saved("[15,21]", "[15,21,19]")
+  tab = open_game("/", route: "[15,21]", pencil: "[15,21,19]")
   for saved in saved_elsewhere {
     if news is :came_back { tab.hide() }
     tab.store(:local, "route/first-ford", json.encode(saved.route), is_heard: news is :heard)
@@ -307,7 +299,7 @@ test "whatever was saved elsewhere, and heard of or not, every change starts fro
 }
 
 test "a page that has heard only half of a save writes nothing back" {
-  tab = open_saved(quickest_as_saved, "[]")
+  tab = open_game("/", route: quickest_as_saved, pencil: "[]")
   tab.store(:local, "pencil/first-ford", quickest_as_saved)
   tab.store(:local, "route/first-ford", "[15,21]")
   expect traced_route(tab) == [21] and pencil_line(tab) == quickest

@@ -1,22 +1,14 @@
-import test_tabs { BrowserTab, css, open_blank_tab, wait }
-import ./helpers { choose, spot, tally }
+import test_tabs { BrowserTab, css, wait }
+import ./helpers { Device, choose, open_game, phone, spot, tally }
 
 with test_tabs
 
 const advice = "Turn your phone upright for a larger map."
 
-fn open_on(slug: Str, window: (Int, Int), is_touch: Bool = true) -> BrowserTab {
-  tab = open_blank_tab(browser: if is_touch { "phone" } else { "desk" })
-  if is_touch { tab.add_touch_screen() }
-  tab.resize(window.0, window.1)
-  tab.set_frame_rate(4)
-  tab.visit("/?map={slug}")
-  tab
-}
-
 test "on a phone's side, Last Light asks for it to be turned upright, and can still be played" {
   set_time_limit(120s)
-  tab = open_on("last-light", each((640, 360), (844, 390)))
+  window = each((640, 360), (844, 390))
+  tab = open_game("/?map=last-light", device: Device { window, is_touch: true })
   expect tab.is_visible(advice)
   tab.tap(spot(21, ".wheel"))
   expect tally(tab)[0] == "1" and tab.is_visible(advice)
@@ -28,7 +20,7 @@ test "First Ford doesn't ask at 844 by 390, and with a mouse nor does Last Light
   set_time_limit(120s)
   (slug, window, is_touch) =
     each(("first-ford", (844, 390), true), ("last-light", (640, 360), false))
-  expect not open_on(slug, window, is_touch: is_touch).is_visible(advice)
+  expect not open_game("/?map={slug}", device: Device { window, is_touch }).is_visible(advice)
 }
 
 // A stone's number is 19 of the picture's units, and a spot's target is 68 across.
@@ -55,7 +47,8 @@ const windows: List<(Int, Int)> = [
 test "any map asks just when its numbers are too small on a wide touch screen, and hides nothing" {
   set_time_limit(180s)
   slug = each("first-ford", "milkwater", "last-light", "4294967295-turned")
-  (tab, desk) = (open_on(slug, windows[0]), open_on(slug, windows[0], is_touch: false))
+  tab = open_game("/?map={slug}", device: Device { window: windows[0], is_touch: true })
+  desk = open_game("/?map={slug}", device: Device { window: windows[0] }, browser: "desk")
   for (width, height) in windows {
     for page in [tab, desk] { page.resize(width, height) }
     expect_advice_if_due(tab, width > height)
@@ -65,7 +58,8 @@ test "any map asks just when its numbers are too small on a wide touch screen, a
 
 test "the advice follows the map that's open, and takes no room from it" {
   set_time_limit(120s)
-  tab = open_on("first-ford", each((844, 390), (720, 420)))
+  window = each((844, 390), (720, 420))
+  tab = open_game("/?map=first-ford", device: Device { window, is_touch: true })
   room = tab.bounding_box(css("#map"))
   choose(tab, "Last Light")
   expect tab.is_visible(advice) and tab.bounding_box(css("#map")) == room

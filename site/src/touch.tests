@@ -1,19 +1,11 @@
-import test_tabs { BrowserTab, css, open_blank_tab, open_tab, wait }
+import test_tabs { BrowserTab, css, open_tab, wait }
 import ./first_ford { saved_hops }
 import ./helpers {
-  center, choose, explanation, hop, land, message, preview, slide, spot, tally, wait_after_dialog,
+  center, choose, explanation, hop, land, message, open_game, phone, preview, slide, spot, tally,
+  wait_after_dialog,
 }
 
 with test_tabs
-
-fn open_phone() -> BrowserTab {
-  tab = open_blank_tab()
-  tab.add_touch_screen()
-  tab.resize(360, 640)
-  tab.set_frame_rate(4)
-  tab.visit("/")
-  tab
-}
 
 fn hold(tab: BrowserTab, number: Int) {
   land(tab, number)
@@ -25,7 +17,7 @@ fn caption(tab: BrowserTab) -> Text { tab.texts(css(".caption")).join("") }
 const preview_at_2 = "13:+19 14:−19 18:+19 20:−8 21:−5"
 
 test "a finger that's held on the gate previews it, and a tap then takes her there" {
-  tab = open_phone()
+  tab = open_game("/", device: phone)
   hop(tab, [16, 7])
   hold(tab, 11)
   expect tally(tab) == ["2", "1/2"] and preview(tab) == preview_at_2
@@ -37,29 +29,29 @@ test "a finger that's held on the gate previews it, and a tap then takes her the
 
 test "a held finger shows what a mouse does, on any spot at any minute, and changes nothing" {
   set_time_limit(180s)
-  (phone, desk) = (open_phone(), open_tab("/", browser: "desk"))
+  (handset, desk) = (open_game("/", device: phone), open_tab("/", browser: "desk"))
   (minute, here) = each(("0", 15), ("2", 7), ("9", 7))
-  for tab in [phone, desk] {
+  for tab in [handset, desk] {
     hop(tab, [16, 7])
     tab.type("Time", minute)
   }
 
-  for number in 0..phone.count(css(".spot")) {
+  for number in 0..handset.count(css(".spot")) {
     if number == here { continue }
     desk.point_at(css("#map"), center(desk, number).0, center(desk, number).1)
-    hold(phone, number)
-    expect explanation(phone) == explanation(desk)
-    phone.finger_up()
-    expect explanation(phone) == explanation(desk) and message(phone) == message(desk)
-    expect saved_hops(phone) == [16, 7] and phone.value("Time") == minute
+    hold(handset, number)
+    expect explanation(handset) == explanation(desk)
+    handset.finger_up()
+    expect explanation(handset) == explanation(desk) and message(handset) == message(desk)
+    expect saved_hops(handset) == [16, 7] and handset.value("Time") == minute
   }
 
-  phone.tap("Undo")
-  expect saved_hops(phone) == [16]
+  handset.tap("Undo")
+  expect saved_hops(handset) == [16]
 }
 
 test "a finger that's looking slides on to look at a stone, and lifts without a hop" {
-  tab = open_phone()
+  tab = open_game("/", device: phone)
   hop(tab, [16, 7])
   hold(tab, 11)
   slide(tab, 10)
@@ -71,7 +63,7 @@ test "a finger that's looking slides on to look at a stone, and lifts without a 
 }
 
 test "a look is at the slider's minute, and keeps the rest of the route" {
-  tab = open_phone()
+  tab = open_game("/", device: phone)
   hop(tab, [16, 7])
   tab.type("Time", "0")
   hold(tab, 16)
@@ -83,7 +75,7 @@ test "a look is at the slider's minute, and keeps the rest of the route" {
 }
 
 test "a touch that begins on the surveyor is a drag, however long it rests" {
-  tab = open_phone()
+  tab = open_game("/", device: phone)
   tab.finger_down(css("#map"), center(tab, 15).0, center(tab, 15).1 - each(0.0, 42.0))
   wait(2s)
   slide(tab, 16)
@@ -93,7 +85,7 @@ test "a touch that begins on the surveyor is a drag, however long it rests" {
 }
 
 test "a finger that slides off a spot at once traces from that spot, even after a pause" {
-  tab = open_phone()
+  tab = open_game("/", device: phone)
   land(tab, 16)
   expect saved_hops(tab) == []
   if each(false, true) {
@@ -108,7 +100,7 @@ test "a finger that slides off a spot at once traces from that spot, even after 
 }
 
 test "a touch that's interrupted does nothing, then or later" {
-  tab = open_phone()
+  tab = open_game("/", device: phone)
   land(tab, 16)
   wait(200ms)
   tab.cancel_touch()
@@ -118,7 +110,7 @@ test "a touch that's interrupted does nothing, then or later" {
 
 test "half a second parts a tap from a look, wherever on a spot the finger lands and wobbles" {
   set_time_limit(120s)
-  tab = open_phone()
+  tab = open_game("/", device: phone)
   hop(tab, [16, 7])
 
   // An earlier touch doesn't shorten this one's half second.
@@ -140,7 +132,7 @@ test "half a second parts a tap from a look, wherever on a spot the finger lands
 }
 
 test "a finger that's held on the tent is looking, even while she's in camp" {
-  tab = open_phone()
+  tab = open_game("/", device: phone)
   tab.type("Time", "5")
   tent = tab.bounding_box(css("#tent"))
   (x, y) = (tent.x + tent.width / 2.0, tent.y + tent.height / 2.0)
@@ -156,7 +148,7 @@ type Ending = touch_on_land | touch_on_spot | hop | undo | other_map
 
 test "what was shown stays until the map is touched, the route changes or another map opens" {
   set_time_limit(120s)
-  tab = open_phone()
+  tab = open_game("/", device: phone)
   hop(tab, [16, 7])
   hold(tab, 11)
   tab.finger_up()
@@ -176,7 +168,7 @@ test "what was shown stays until the map is touched, the route changes or anothe
 
 test "a second finger changes nothing for one that's about to tap, or is looking" {
   set_time_limit(120s)
-  tab = open_phone()
+  tab = open_game("/", device: phone)
   hop(tab, [16, 7])
   (time, shown, ending) =
     each<(Duration, Str, List<Int>)>((100ms, "", [16, 7, 11]), (1s, preview_at_2, [16, 7]))
@@ -194,7 +186,7 @@ test "a second finger changes nothing for one that's about to tap, or is looking
 }
 
 test "a touch that outlasts its map neither hops nor looks on the next" {
-  tab = open_phone()
+  tab = open_game("/", device: phone)
   choose(tab, "Plover Flats")
   wait_after_dialog()
   land(tab, 16)
@@ -216,7 +208,7 @@ test "the mouse and the keys take over from a finger's look, and a mouse still h
 }
 
 test "a drag leaves no preview behind, whether it began on her, the tent or a stone" {
-  tab = open_phone()
+  tab = open_game("/", device: phone)
   start = tab.bounding_box(each(spot(15, ".target"), css("#tent"), spot(21, ".target")))
   tab.finger_down(css("main"), start.x + start.width / 2.0, start.y + start.height / 2.0)
   for (x, y) in [(10.0, 600.0), (420.0, 600.0), (420.0, center(tab, 11).1)] {
@@ -230,7 +222,7 @@ test "a drag leaves no preview behind, whether it began on her, the tent or a st
 }
 
 test "the tip beside the gate and the help both tell of holding, and the tip fits a phone" {
-  tab = open_phone()
+  tab = open_game("/", device: phone)
   hop(tab, [16, 7])
   expect tab.has_text(css("#tip"), "hold a finger")
   for (width, height) in [(844, 390), (768, 1024), (360, 640)] {
@@ -245,7 +237,7 @@ test "the tip beside the gate and the help both tell of holding, and the tip fit
 
 test "the caption that a finger leaves hides no stone, on a phone either way up" {
   set_time_limit(120s)
-  tab = open_phone()
+  tab = open_game("/", device: phone)
   (slug, gate) = each(("first-ford", 11), ("last-light", 2))
   tab.visit("/?map={slug}")
   hold(tab, gate)
