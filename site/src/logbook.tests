@@ -1,7 +1,7 @@
 import json
-import test_tabs { BrowserTab, css, wait }
+import test_tabs { BrowserTab, css, open_tab, role, wait }
 import ./first_ford { quickest }
-import ./helpers { choose, finish, open_game }
+import ./helpers { choose, finish, hop, open_game, title }
 import ./rules/score { Logbook }
 
 with test_tabs
@@ -20,6 +20,36 @@ fn records(tab: BrowserTab) -> List<(Int, Text)> {
 
   tab.click("Close")
   found
+}
+
+test "the list keeps the best of two tabs' trips, even after a reload" {
+  (one, other) = (open_tab("/"), open_tab("/"))
+  finish(one, quickest)
+  other.click("Start over")
+  finish(other, [21, 15] + quickest)
+  expect other.is_visible("Home in 14 minutes")
+  other.reload()
+  other.click("Maps")
+  expect other.texts(css(".cards a"))[..2]
+    == ["1. First Ford 1 gate, 2 markers 12 min", "2. Plover Flats 2 gates, 3 markers"]
+  expect other.count(css(".cards .earned")) == 3
+}
+
+test "a best time is saved for its own map alone, and only for a finish" {
+  earlier = `"2027-01-08":{"minutes":30,"par":28}`
+  tab = open_game("/?map=milkwater", logbook: `{"best":{` + earlier + `}}`)
+  choose(tab, "First Ford")
+  finish(tab, [21, 15])
+  expect tab.stored(:local, "logbook") == `{"best":{` + earlier + `}}`
+
+  // She gets home, and the map changes before her score has had time to show.
+  hop(tab, quickest)
+  tab.back()
+  wait(1s)
+  expect title(tab) == "4. Milkwater" and tab.count(role(:dialog)) == 0
+  expect tab.count(css("#map-title .earned")) == 0
+  expect tab.stored(:local, "logbook")
+    == `{"best":{` + earlier + `,"first-ford":{"minutes":14,"par":12}}}`
 }
 
 test "an entry that can't be read costs no other map its best time" {
@@ -153,4 +183,18 @@ test "dropping the bad entries keeps a time that another tab has just saved" {
   )
   finish(tab, quickest)
   expect tab.stored(:local, "logbook") == `{"best":{` + both + `}}`
+}
+
+test "a logbook that can't be read doesn't stop the game" {
+  tab = open_game("/", logbook: "[oops")
+  finish(tab, quickest)
+  expect tab.count(css("#map-title .earned")) == 3
+  expect tab.stored(:local, "logbook.unread") == "[oops"
+}
+
+test "an absurd score in the logbook doesn't take the header away" {
+  absurd = `{"minutes":-9223372036854775807,"par":-9223372036854775808}`
+  tab = open_game("/?map=first-ford", logbook: `{"best":{"first-ford":` + absurd + `}}`)
+  choose(tab, "Milkwater")
+  expect title(tab) == "4. Milkwater"
 }

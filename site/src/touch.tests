@@ -1,5 +1,5 @@
 import test_tabs { BrowserTab, css, open_tab, wait }
-import ./first_ford { saved_hops }
+import ./first_ford { quickest, saved_hops }
 import ./helpers {
   center, choose, explanation, hop, land, message, open_game, phone, preview, slide, spot, tally,
   wait_after_dialog,
@@ -247,4 +247,74 @@ test "the caption that a finger leaves hides no stone, on a phone either way up"
     box = tab.bounding_box(css(".caption"))
     expect not tab.bounding_boxes(css(".rock, .gain")).any(other => other.overlaps(box))
   }
+}
+
+test "a finger traces a route, and an interrupted touch keeps what it traced" {
+  tab = open_tab("/")
+  tab.resize(390, 800)
+  land(tab, 15)
+  slide(tab, 7)
+  tab.cancel_touch()
+  expect tally(tab) == ["2", "1/2"]
+  tab.tap(spot(11, ".wheel"))
+  expect tally(tab) == ["3", "1/2"]
+}
+
+test "a second finger that lands on a stone doesn't take her there" {
+  tab = open_tab("/")
+  land(tab, 15)
+  land(tab, 21, finger: 2)
+  expect tally(tab) == ["0", "0/2"]
+}
+
+test "wherever a second finger comes and goes, the route is what the first one traces" {
+  set_time_limit(120s)
+  tab = open_tab("/")
+  land(tab, 15)
+  slide(tab, 16)
+  for number in 0..tab.count(css(".spot")) {
+    (x, y) = center(tab, number)
+    tab.finger_down(css("#map"), x + 10.0, y, finger: 2)
+    tab.finger_up(finger: 2)
+    expect tally(tab) == ["1", "0/2"] and message(tab) == "2 markers still to fetch."
+  }
+
+  slide(tab, 7)
+  expect tally(tab) == ["2", "1/2"]
+}
+
+test "a touch that outlasts its map doesn't shut out the next finger" {
+  tab = open_tab("/")
+  choose(tab, "Milkwater")
+  wait_after_dialog()
+  land(tab, 30)
+  tab.back()
+  tab.finger_move(css("footer"), 5.0, 5.0)
+  tab.finger_up()
+  expect tally(tab) == ["0", "0/2"]
+  tab.tap(spot(16))
+  expect tally(tab) == ["1", "0/2"]
+}
+
+test "a touch that the score interrupts doesn't shut out the next finger" {
+  set_time_limit(120s)
+  tab = open_tab("/")
+  hop(tab, quickest[..quickest.size - 1])
+  land(tab, 21)
+  slide(tab, 15)
+  wait(1s)
+  tab.finger_up()
+  tab.tap("Try again")
+  wait_after_dialog()
+  tab.tap(spot(16))
+  expect tally(tab) == ["1", "0/2"]
+}
+
+test "a stray second finger doesn't move her" {
+  tab = open_tab("/")
+  land(tab, 15)
+  (x, y) = center(tab, 16)
+  tab.finger_down(css("#map"), x - 70.0, y + 50.0, finger: 2)
+  slide(tab, 16, finger: 2)
+  expect tally(tab) == ["0", "0/2"]
 }

@@ -1,10 +1,8 @@
+// Hops, how the route is drawn, and tracing it with the mouse. Fingers are in touch.tests.
 import math { pi }
-import test_tabs { BrowserTab, css, open_tab, wait }
+import test_tabs { BrowserTab, css, open_tab }
 import ./first_ford { quickest }
-import ./helpers {
-  center, choose, countdowns, explanation, hop, land, message, slide, spot, spots_with, tally,
-  units, wait_after_dialog,
-}
+import ./helpers { center, countdowns, explanation, hop, message, spot, spots_with, tally, units }
 
 with test_tabs
 
@@ -157,17 +155,6 @@ test "a drag along the route only moves the slider, until it turns off" {
   expect tally(tab)[0] == "3" and tab.count(css(".hop")) == 3 and tab.count(css(".sketched")) == 5
 }
 
-test "a finger traces a route, and an interrupted touch keeps what it traced" {
-  tab = open_tab("/")
-  tab.resize(390, 800)
-  land(tab, 15)
-  slide(tab, 7)
-  tab.cancel_touch()
-  expect tally(tab) == ["2", "1/2"]
-  tab.tap(spot(11, ".wheel"))
-  expect tally(tab) == ["3", "1/2"]
-}
-
 test "the tent stands by the camp, and a press on it takes her there" {
   tab = open_tab("/")
   expect tab.bounding_box(css("#tent")).overlaps(tab.bounding_box(spot(15)))
@@ -187,13 +174,9 @@ test "a stone that shows 1 can still be hopped to, and one that shows 0 can't" {
     .ends_with("minute 9. It takes 8 units to cover it, and its channel carries 8.")
 }
 
-test "neither a right click nor a stray second finger moves her" {
+test "a right click doesn't move her" {
   tab = open_tab("/")
   tab.right_click(spot(21))
-  land(tab, 15)
-  (x, y) = center(tab, 16)
-  tab.finger_down(css("#map"), x - 70.0, y + 50.0, finger: 2)
-  slide(tab, 16, finger: 2)
   expect tally(tab) == ["0", "0/2"]
 }
 
@@ -224,56 +207,6 @@ test "a drag can start from every part of her, whatever she stands on and either
     expect tally(tab)[0] == "{minutes + 1}"
     tab.press("ctrl+z")
   }
-}
-
-test "a second finger that lands on a stone doesn't take her there" {
-  tab = open_tab("/")
-  land(tab, 15)
-  land(tab, 21, finger: 2)
-  expect tally(tab) == ["0", "0/2"]
-}
-
-test "wherever a second finger comes and goes, the route is what the first one traces" {
-  set_time_limit(120s)
-  tab = open_tab("/")
-  land(tab, 15)
-  slide(tab, 16)
-  for number in 0..tab.count(css(".spot")) {
-    (x, y) = center(tab, number)
-    tab.finger_down(css("#map"), x + 10.0, y, finger: 2)
-    tab.finger_up(finger: 2)
-    expect tally(tab) == ["1", "0/2"] and message(tab) == "2 markers still to fetch."
-  }
-
-  slide(tab, 7)
-  expect tally(tab) == ["2", "1/2"]
-}
-
-test "a touch that outlasts its map doesn't shut out the next finger" {
-  tab = open_tab("/")
-  choose(tab, "Milkwater")
-  wait_after_dialog()
-  land(tab, 30)
-  tab.back()
-  tab.finger_move(css("footer"), 5.0, 5.0)
-  tab.finger_up()
-  expect tally(tab) == ["0", "0/2"]
-  tab.tap(spot(16))
-  expect tally(tab) == ["1", "0/2"]
-}
-
-test "a touch that the score interrupts doesn't shut out the next finger" {
-  set_time_limit(120s)
-  tab = open_tab("/")
-  hop(tab, quickest[..quickest.size - 1])
-  land(tab, 21)
-  slide(tab, 15)
-  wait(1s)
-  tab.finger_up()
-  tab.tap("Try again")
-  wait_after_dialog()
-  tab.tap(spot(16))
-  expect tally(tab) == ["1", "0/2"]
 }
 
 test "a drag from a gate doesn't leave that gate's preview on the stones" {
